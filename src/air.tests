@@ -1,0 +1,35 @@
+fn air_of(rows: [(Height, Density)]) -> Air {
+  Air.new(rows.map(((height_km, kg_per_m3)) => Row { height_km, kg_per_m3 }))
+}
+
+fn has_density(air: Air, altitude_km: F64, expected: F64) -> Bool {
+  (air.density(altitude_km) / expected).is_near(1.0, 1e-12)
+}
+
+test "density falls exponentially between rows, in whatever order they came" {
+  air = air_of([(400.0, 1e-12), (100.0, 1e-6), (200.0, 1e-10)])
+  expect air.bottom_km() == 100.0 and air.top_km() == 400.0
+  expect has_density(air, 100.0, 1e-6)
+  expect has_density(air, 150.0, 1e-8)
+  expect has_density(air, 200.0, 1e-10)
+  expect has_density(air, 300.0, 1e-11)
+  expect has_density(air, 400.0, 1e-12)
+}
+
+test "density goes on falling above the table, and stops rising below it" {
+  air = air_of([(100.0, 1e-6), (200.0, 1e-10), (400.0, 1e-12)])
+  expect has_density(air, 600.0, 1e-14)
+  expect has_density(air, 50.0, 1e-6)
+}
+
+fn refusal(rows: [(Height, Density)]) -> Text? {
+  _ = air_of(rows) catch e { return "{e}" }
+  none
+}
+
+test "a table that can't be right is refused" {
+  expect refusal([]) == "needs at least two rows"
+  expect refusal([(100.0, 1e-6)]) == "needs at least two rows"
+  expect refusal([(100.0, 1e-6), (200.0, 1e-9), (100.0, 1e-7)]) == "has two rows for 100 km"
+  expect refusal([(100.0, 1e-9), (200.0, 1e-6)]) == "is denser at 200 km than below it"
+}
