@@ -8,6 +8,7 @@ pub type Vector = vectors.Vec3<F64>
 pub const radius_km = 6378.137              // at the equator
 pub const gravity_parameter = 398_600.4418  // km³/s²
 pub const j2 = 1.08262668e-3                // how much the bulge adds to gravity
+pub const spin = 7.292115e-5                // radians a second
 const flattening = 1.0 / 298.257223563
 
 // Returns the acceleration of gravity in km/s², including the pull of the bulge.
@@ -28,6 +29,9 @@ pub fn altitude_km(position: Vector) -> F64 {
   latitude_sine = position.z / distance
   distance - radius_km * (1.0 - flattening * latitude_sine * latitude_sine)
 }
+
+// Returns the velocity of the air, which turns with the Earth, in km/s.
+pub fn wind(position: Vector) -> Vector { vec3(-spin * position.y, spin * position.x, 0.0) }
 
 test "altitude is measured from the flattened Earth" {
   expect altitude_km(vec3(0.0, 6778.137, 0.0)).is_near(400.0, 1e-6)
