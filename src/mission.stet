@@ -1,0 +1,63 @@
+// The mission file, and the checks that it has to pass before anything is flown.
+import json { Json }
+import time
+import ./air { Air }
+import ./craft { Craft, Positive }
+import ./orbit { Elements, LowAltitude }
+
+pub type Case = thin | normal | dense
+
+// What the table's density is multiplied by.
+pub data DensityFactors { thin: Positive = 0.5, dense: Positive = 2.0 }
+  where thin <= 1.0 <= dense, "thin must be at most 1, and dense at least 1"
+
+pub fn DensityFactors.of_case(self, case: Case) -> F64 {
+  match case {
+    :thin => @thin
+    :normal => 1.0
+    :dense => @dense
+  }
+}
+
+data File is Json {
+  start: time.Timestamp,
+  orbit: Elements,
+  craft: Craft,
+  air: List<air.Row>,
+  density_factors: DensityFactors = DensityFactors {},
+  reentry_km: LowAltitude = 120.0,
+}
+
+pub data Mission {
+  start: Int,  // in seconds since the start of 1970
+  orbit: Elements,
+  craft: Craft,
+  air: Air,
+  density_factors: DensityFactors,
+  reentry_km: F64,
+}
+
+pub data Invalid { why: Text }
+
+pub fn parse(source: [u8]) -> Mission {
+  file = json.decode_strict<File>(source) catch e { fail Invalid { why: "{e}" } }
+  table = Air.new(file.air) catch e { fail Invalid { why: "the air table {e}" } }
+  if file.orbit.perigee_km <= file.reentry_km {
+    fail Invalid { why: "the perigee must be above the reentry altitude of {file.reentry_km} km" }
+  }
+
+  // Nearly all of the drag is felt between these, and a guess at it could be out many times over.
+  (lowest, highest) = (file.reentry_km, file.orbit.perigee_km)
+  if table.bottom_km() > lowest or table.top_km() < highest {
+    fail Invalid { why: "the air table must reach from {lowest} km (reentry_km) to {highest} km" }
+  }
+
+  Mission {
+    start: file.start.moment().seconds(),
+    orbit: file.orbit,
+    craft: file.craft,
+    air: table,
+    density_factors: file.density_factors,
+    reentry_km: file.reentry_km,
+  }
+}

@@ -1,0 +1,50 @@
+import ./samples { changed, extended, short_mission }
+
+fn refusal(source: Str) -> Text {
+  _ = parse(source) catch e { return e.why }
+  "accepted"
+}
+
+test "a mission is read, with defaults for what it leaves out" {
+  mission = parse(short_mission)
+  expect mission.start == 1_803_859_200
+  expect mission.orbit.apogee_km == 305.0 and mission.orbit.true_anomaly_deg == 0.0
+  expect mission.craft.reserve_kg == 0.5 and mission.craft.drag_coefficient == 2.2
+  expect mission.reentry_km == 120.0
+  expect Case.all.map(case => mission.density_factors.of_case(case)) == [0.5, 1.0, 2.0]
+}
+
+test "a start may have an offset and a fraction of a second" {
+  expect parse(changed("00:00:00Z", "02:00:00.75+02:00")).start == 1_803_859_200
+}
+
+test "a mission that can't be right is refused, with the reason" {
+  expect refusal(changed(`"area_m2": 2, `, "")) == `"craft.area_m2": is needed`
+  expect refusal(changed(`"area_m2": 2`, `"area_m2": 0`))
+    == `"craft.area_m2": must be over 0, and at most 1e9`
+  expect refusal(changed(`"area_m2": 2`, `"area_m2": "NaN"`))
+    == `"craft.area_m2": must be over 0, and at most 1e9`
+  expect refusal(changed(`"dry_mass_kg": 100`, `"dry_mass_kg": 0`))
+    == `"craft.dry_mass_kg": must be over 0, and at most 1e9`
+  expect refusal(changed(`"dry_mass_kg": 100`, `"dry_mass_kg": 1e2`)) == "accepted"
+  expect refusal(changed(`"fuel_kg": 2`, `"fuel_kg": 2.0000001`))
+    == `"craft.fuel_kg": must have at most 6 digits after the point`
+  expect refusal(changed(`"fuel_kg": 2`, `"fuel_kg": 0.4`))
+    == `"craft": reserve_kg is more than fuel_kg`
+  expect refusal(changed(`"apogee_km": 305`, `"apogee_km": 290`))
+    == `"orbit": perigee_km is above apogee_km`
+  expect refusal(changed(`"apogee_km": 305`, `"apogee_km": 35786`))
+    == `"orbit.apogee_km": must be 0 to 2000`
+  expect refusal(changed("3.7e-12", "0")) == `"air[4].kg_per_m3": must be over 0, and at most 1000`
+  expect refusal(changed("3.7e-12", "3.7e-2")) == "the air table is denser at 400 km than below it"
+  expect refusal(extended(`"reentry": 150`))
+    == "line 8: reentry isn't allowed here. Did you mean reentry_km?"
+  expect refusal(extended(`"reentry_km": 295`))
+    == "the perigee must be above the reentry altitude of 295 km"
+  expect refusal(extended(`"reentry_km": 80`))
+    == "the air table must reach from 80 km (reentry_km) to 295 km"
+  expect refusal(changed(`295, "apogee_km": 305`, `401, "apogee_km": 401`))
+    == "the air table must reach from 120 km (reentry_km) to 401 km"
+  expect refusal(extended(`"density_factors": {"thin": 1.5}`))
+    == `"density_factors": thin must be at most 1, and dense at least 1`
+}
