@@ -1,10 +1,11 @@
 // Flies a craft through the air, and averages its altitude over each revolution.
 //
 // Times are whole seconds since the start of 1970, in UTC.
-import math { tau }
 import ./air { Air }
+import ./craft { Kg }
 import ./earth
 import ./orbit { State }
+import ./schedule { Burn, Pair }
 
 const step_seconds = 60
 
@@ -16,7 +17,7 @@ pub data Conditions {
   reentry_km: F64,
 }
 
-pub data Flight { conditions: Conditions, state: State, mass_kg: F64, now: Int }
+pub data Flight { conditions: Conditions, state: State, mass_kg: Kg, now: Int }
 
 // Any call that moves a flight on may fail with this.
 pub data Reentered { at: Int }
@@ -28,7 +29,7 @@ pub type Revolution { pub readonly average_km: F64 }
 // Flies once round the Earth. That's measured by the angle swept, and not from node to node, since
 // an orbit over the equator has no nodes.
 pub fn Flight.fly_revolution(edit self) -> Revolution {
-  var angle_left = tau, steps = 0.0, altitude_sum = 0.0
+  var angle_left = @state.revolution_angle(), steps = 0.0, altitude_sum = 0.0
   var altitude = earth.altitude_km(@state.position)
   while angle_left > 0.0 {
     from = @state.position
@@ -44,6 +45,20 @@ pub fn Flight.fly_revolution(edit self) -> Revolution {
   }
 
   Revolution { average_km: altitude_sum / steps }
+}
+
+// Flies on to each of the burns, and fires it.
+pub fn Flight.fly_pair(edit self, pair: Pair) {
+  require @now <= pair.first.at
+
+  @fly_burn(pair.first)
+  @fly_burn(pair.second)
+}
+
+fn Flight.fly_burn(edit self, burn: Burn) {
+  while @now < burn.at { _ = @step(min(burn.at - @now, step_seconds)) }
+  @state.velocity *= 1.0 + burn.delta_v_m_s / 1000.0 / @state.velocity.length()
+  @mass_kg -= burn.fuel_kg
 }
 
 // Takes half of the drag before gravity's step and half after it. Returns the new altitude.
@@ -63,7 +78,7 @@ fn Flight.step(edit self, seconds: Int) -> F64 {
 // back.
 fn Flight.drag(edit self, altitude_km: F64, seconds: F64) {
   density = @conditions.air.density(altitude_km) * @conditions.density_factor
-  loss_per_km = 1000.0 * density * @conditions.drag_area_m2 / (2.0 * @mass_kg)
+  loss_per_km = 1000.0 * density * @conditions.drag_area_m2 / (2.0 * F64(@mass_kg))
   wind = earth.wind(@state.position)
   through_air = @state.velocity - wind
   @state.velocity = wind + through_air / (1.0 + loss_per_km * through_air.length() * seconds)

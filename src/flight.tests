@@ -1,3 +1,4 @@
+import math { tau }
 import ./air { Row }
 import ./orbit { Elements }
 
@@ -12,7 +13,7 @@ fn thinning_air() -> Air {
 
 fn launch(elements: Elements, air: Air, drag_area_m2: F64) -> Flight {
   conditions = Conditions { air, density_factor: 1.0, drag_area_m2, reentry_km: 100.0 }
-  Flight { conditions, state: elements.state(), mass_kg: 100.0, now: 0 }
+  Flight { conditions, state: elements.state(), mass_kg: 100, now: 0 }
 }
 
 fn reentry_time(take flight: Flight) -> Int {
@@ -25,14 +26,14 @@ test "with no drag, the average holds still while the altitude swings" {
   air = even_air()
   elements = Elements {
     perigee_km: 400.0,
-    apogee_km: each(400.0, 440.0),
+    apogee_km: each(400.0, 440.0, 600.0),
     inclination_deg: each(0.0, 51.6, 90.0, 180.0),
   }
 
   var flight = launch(elements, air, 0.0)
   first = flight.fly_revolution().average_km
   for _ in 0..500 {
-    expect flight.fly_revolution().average_km.is_near(first, 0.1)
+    expect flight.fly_revolution().average_km.is_near(first, 0.03)
   }
 }
 
@@ -43,7 +44,7 @@ test "a circle's average is its altitude, and a revolution takes one period" {
     launch(Elements { perigee_km: 400.0, apogee_km: 400.0, inclination_deg: 0.0 }, air, 0.0)
   flight.state.velocity *= (1.0 + 1.5 * earth.j2 * (6378.137 / 6778.137).powi(2)).sqrt()
   expect flight.fly_revolution().average_km.is_near(400.0, 0.001)
-  expect 5550 <= flight.now < 5550 + step_seconds
+  expect 5557 <= flight.now < 5557 + step_seconds
 }
 
 // King-Hele: da/dt = -ρ (Cd A / m) √(μ a) (1 - r ω cos i / v)², where the last factor is the

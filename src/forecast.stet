@@ -27,7 +27,7 @@ fn launch(mission: Mission, case: Case) -> Flight {
       reentry_km: mission.reentry_km,
     },
     state: mission.orbit.state(),
-    mass_kg: F64(craft.dry_mass_kg + craft.fuel_kg),
+    mass_kg: craft.dry_mass_kg + craft.fuel_kg,
     now: mission.start,
   }
 }

@@ -1,4 +1,5 @@
 // A craft's position and velocity, and how gravity alone moves them.
+import math { tau }
 import vectors { vec3 }
 import ./earth { Vector }
 
@@ -44,6 +45,19 @@ pub fn Elements.state(self) -> State {
     position: up * (semi_latus_rectum / closeness),
     velocity: (up * (eccentricity * anomaly.sin()) + forward * closeness) * speed_scale,
   }
+}
+
+// Returns the angle that the craft sweeps from one perigee to the next. The bulge moves the
+// perigee, so that's not quite a full turn. An average over exactly one turn would keep about a
+// thousandth of the altitude's swing, which is enough to matter in a narrow band.
+pub fn State.revolution_angle(self) -> F64 {
+  momentum = @position.cross(@velocity)
+  tilt_cosine_squared = momentum.z * momentum.z / momentum.length_squared()
+
+  // A craft that the air has nearly stopped is in no orbit, and the formula would blow up.
+  semi_latus_rectum = max(momentum.length_squared() / earth.gravity_parameter, earth.radius_km)
+  bulge = 0.75 * earth.j2 * (earth.radius_km / semi_latus_rectum).powi(2)
+  tau * (1.0 + bulge * (3.0 * tilt_cosine_squared - 1.0))
 }
 
 // Leapfrog steps of these relative lengths make one step of the sixth order (Yoshida, 1990).

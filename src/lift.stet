@@ -1,0 +1,64 @@
+// Decides whether an orbit needs lifting, and works out the pair of burns that does it.
+import math { pi }
+import ./craft { Craft, Kg }
+import ./earth
+import ./flight { Revolution }
+import ./orbit { LowAltitude }
+import ./schedule { Burn, Pair }
+
+// Where the average altitude is to be held.
+pub data Band { floor_km: LowAltitude, ceiling_km: LowAltitude }
+  where floor_km < ceiling_km, "floor_km must be below ceiling_km"
+
+// How much of the way to the ceiling a lift aims to go. The transfer is worked out for circles, so
+// on a real orbit it's out by up to a few percent, and the rest is room for that.
+const reach = 0.9
+const standard_gravity = 9.80665  // m/s²
+
+// Returns the Hohmann transfer that this revolution calls for, if any, beginning at `start`.
+//
+// Two nearly equal burns, half an orbit apart, leave the orbit's shape as it was. So the pair can
+// begin at any point of the orbit.
+pub fn plan_lift(
+  revolution: Revolution,
+  band: Band,
+  craft: Craft,
+  mass_kg: Kg,
+  start: Int,
+) -> Pair? {
+  claim (result is not none) == (revolution.average_km < band.floor_km)
+  claim if result is some(pair) {
+    pair.average_km == revolution.average_km and pair.first.at == start
+  }
+
+  average_km = revolution.average_km
+  if not (average_km < band.floor_km) { return none }
+
+  from = earth.radius_km + average_km
+  to = from + reach * (band.ceiling_km - average_km)
+  transfer = (from + to) / 2.0
+  half_period = pi * (transfer.powi(3) / earth.gravity_parameter).sqrt()
+  coast_seconds = half_period.round().to_int(1, 86_400) else panic("a low orbit takes a few hours")
+
+  first = burn(craft, mass_kg, start, speed_m_s(from, transfer) - speed_m_s(from, from))
+  second = burn(
+    craft,
+    mass_kg - first.fuel_kg,
+    start + coast_seconds,
+    speed_m_s(to, to) - speed_m_s(to, transfer),
+  )
+  Pair { average_km, first, second }
+}
+
+// The vis-viva equation.
+fn speed_m_s(distance_km: F64, semi_major_axis_km: F64) -> F64 {
+  1000.0 * (earth.gravity_parameter * (2.0 / distance_km - 1.0 / semi_major_axis_km)).sqrt()
+}
+
+// The rocket equation. The fuel is rounded up, so the schedule never counts on more than is there.
+fn burn(craft: Craft, mass_kg: Kg, at: Int, delta_v_m_s: F64) -> Burn {
+  exhaust_m_s = craft.specific_impulse_s * standard_gravity
+  spent_share = -(-delta_v_m_s / exhaust_m_s).expm1()
+  fuel_kg = Kg.from_float(F64(mass_kg) * spent_share, :up) else panic("it's a share of the mass")
+  Burn { at, delta_v_m_s, fuel_kg }
+}

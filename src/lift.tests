@@ -1,0 +1,98 @@
+import ./air { Air, Row }
+import ./flight { Conditions, Flight }
+import ./orbit { Elements }
+
+const probe = Craft {
+  dry_mass_kg: 500,
+  fuel_kg: 500,
+  reserve_kg: 0,
+  area_m2: 1.0,
+  specific_impulse_s: 300.0,
+}
+
+fn any_air() -> Air {
+  Air([Row { height_km: 0.0, kg_per_m3: 1.0 }, Row { height_km: 100.0, kg_per_m3: 1e-7 }])
+}
+
+fn without_drag(elements: Elements, air: Air) -> Flight {
+  conditions = Conditions { air, density_factor: 1.0, drag_area_m2: 0.0, reentry_km: 0.0 }
+  Flight { conditions, state: elements.state(), mass_kg: 1000, now: 0 }
+}
+
+// Returns a revolution of a circle over the equator, which the bulge makes a little faster.
+fn circling_at(km: LowAltitude) -> Revolution {
+  air = any_air()
+  var flight = without_drag(Elements { perigee_km: km, apogee_km: km, inclination_deg: 0.0 }, air)
+  bulge = 1.5 * earth.j2 * (earth.radius_km / (earth.radius_km + km)).powi(2)
+  flight.state.velocity *= (1.0 + bulge).sqrt()
+  flight.fly_revolution()
+}
+
+test "a lift from 400 to 490 km matches the textbook's formulas" {
+  band = Band { floor_km: 450.0, ceiling_km: 500.0 }
+  pair = plan_lift(circling_at(400.0), band, probe, 1000, 7) else panic("it's below the floor")
+  expect pair.first.at == 7 and pair.second.at == 7 + 2805
+  expect pair.first.delta_v_m_s.is_near(25.2463, 0.001)
+  expect pair.second.delta_v_m_s.is_near(25.1632, 0.001)
+  expect F64(pair.first.fuel_kg).is_near(8.5446, 0.001)
+  expect F64(pair.second.fuel_kg).is_near(8.4439, 0.001)
+}
+
+test "an average that's exactly on the floor needs no lift" {
+  revolution = circling_at(400.0)
+  band = Band { floor_km: revolution.average_km, ceiling_km: 500.0 }
+  expect plan_lift(revolution, band, probe, 1000, 0) is none
+}
+
+type Perigee = Int where 150 <= it <= 2000
+type Degrees = Int where 0 <= it <= 180
+type Rise = Int where 1 <= it <= 1850
+
+test "a lift ends just under the ceiling, from any orbit and any point on it" (
+  one_end: Perigee,
+  other_end: Perigee,
+  inclination: Degrees,
+  half_argument: Degrees,
+  wait_seconds: u16,
+  rise_km: Rise,
+) {
+  air = any_air()
+  elements = Elements {
+    perigee_km: F64(min(one_end, other_end)),
+    apogee_km: F64(max(one_end, other_end)),
+    inclination_deg: F64(inclination),
+    argument_of_perigee_deg: F64(2 * half_argument),
+  }
+
+  var flight = without_drag(elements, air)
+  before = flight.fly_revolution()
+  ceiling_km = min(before.average_km + F64(rise_km), 2000.0)
+  room_km = ceiling_km - before.average_km
+  if room_km < 1.0 { return }
+
+  band = Band { floor_km: ceiling_km - 0.5, ceiling_km }
+  pair = plan_lift(before, band, probe, 1000, flight.now + wait_seconds) else panic("it's too low")
+  flight.fly_pair(pair)
+  expect flight.now == pair.second.at and flight.mass_kg == 1000 - pair.fuel_kg()
+
+  after_km = flight.fly_revolution().average_km
+  expect ceiling_km - 0.2 * room_km < after_km <= ceiling_km
+}
+
+test "a lift doesn't overshoot from an oval orbit with a kilometer of room" {
+  air = any_air()
+  elements = Elements { perigee_km: 150.0, apogee_km: each(237.0, 1500.0), inclination_deg: 0.0 }
+  var flight = without_drag(elements, air)
+  before = flight.fly_revolution()
+  band = Band { floor_km: before.average_km + 0.5, ceiling_km: before.average_km + 1.0 }
+  flight.fly_pair(plan_lift(before, band, probe, 1000, flight.now) else panic("it's too low"))
+  expect band.floor_km < flight.fly_revolution().average_km <= band.ceiling_km
+}
+
+test "a hopeless engine would need the craft's whole mass, and no more" (milligrams: u32) {
+  mass_kg = Kg.units(milligrams + Int(1))
+  hopeless = Craft { ..probe, specific_impulse_s: 1e-9 }
+  band = Band { floor_km: 450.0, ceiling_km: 500.0 }
+  pair = plan_lift(circling_at(400.0), band, hopeless, mass_kg, 0) else panic("it's too low")
+  expect pair.fuel_kg() == mass_kg
+}
