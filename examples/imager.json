@@ -3,11 +3,12 @@
   "orbit": {"perigee_km": 400, "apogee_km": 410, "inclination_deg": 51.6},
   "craft": {
     "dry_mass_kg": 150,
-    "fuel_kg": 6,
+    "fuel_kg": 4,
     "reserve_kg": 1,
     "area_m2": 1.5,
     "specific_impulse_s": 220
   },
+  "band": {"floor_km": 390, "ceiling_km": 410},
   "air": [
     {"height_km": 120, "kg_per_m3": 2.438e-8},
     {"height_km": 150, "kg_per_m3": 2.070e-9},

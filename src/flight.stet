@@ -29,9 +29,12 @@ pub type Revolution { pub readonly average_km: F64 }
 // Flies once round the Earth. That's measured by the angle swept, and not from node to node, since
 // an orbit over the equator has no nodes.
 pub fn Flight.fly_revolution(edit self) -> Revolution {
+  claim @now > old @now
+  claim if fails Reentered { at } { at == @now }
+
   var angle_left = @state.revolution_angle(), steps = 0.0, altitude_sum = 0.0
   var altitude = earth.altitude_km(@state.position)
-  while angle_left > 0.0 {
+  loop {
     from = @state.position
     next_altitude = @step(step_seconds)
     angle = from.cross(@state.position).length().atan2(from.dot(@state.position))
@@ -41,15 +44,16 @@ pub fn Flight.fly_revolution(edit self) -> Revolution {
     altitude_sum += share * (altitude + (next_altitude - altitude) * share / 2.0)
     steps += share
     angle_left -= angle
+    if angle_left <= 0.0 { return Revolution { average_km: altitude_sum / steps } }
+
     altitude = next_altitude
   }
-
-  Revolution { average_km: altitude_sum / steps }
 }
 
 // Flies on to each of the burns, and fires it.
 pub fn Flight.fly_pair(edit self, pair: Pair) {
-  require @now <= pair.first.at
+  proved require @now <= pair.first.at
+  claim if succeeds { @now == pair.second.at }
 
   @fly_burn(pair.first)
   @fly_burn(pair.second)
@@ -69,6 +73,10 @@ fn Flight.step(edit self, seconds: Int) -> F64 {
   altitude = earth.altitude_km(@state.position)
   @drag(altitude, span / 2.0)
   @now += seconds
+  if altitude.is_nan() {
+    panic("the mission's ranges should keep the position finite")
+  }
+
   if altitude <= @conditions.reentry_km { fail Reentered { at: @now } }
 
   altitude

@@ -1,20 +1,96 @@
-// Flies a mission under one case of the atmosphere.
+// Flies a mission under one case of the atmosphere, lifting the orbit whenever it sinks.
+import ./craft { Kg }
 import ./flight { Conditions, Flight }
+import ./lift { plan_lift }
 import ./mission { Case, Mission }
+import ./schedule { Pair, Schedule }
 
-pub data Forecast { case: Case, reentry: Int? = none }
+// The first pair that the fuel above the reserve couldn't pay for.
+pub data Shortage { at: Int, needed_kg: Kg }
+
+pub data Extremes { lowest_km: F64, highest_km: F64 }
+
+pub data Forecast {
+  case: Case,
+  schedule: Schedule,
+  averages: Extremes? = none,  // of the revolutions up to the shortage
+  shortage: Shortage? = none,
+  reentry: Int? = none,
+}
 
 // Forecasts what happens before `end`.
 pub fn forecast(mission: Mission, case: Case, end: Int) -> Forecast {
-  var flight = launch(mission, case), outlook = Forecast { case }
-  while flight.now < end {
-    _ = flight.fly_revolution() catch reentered {
+  // The schedule's own claims are about this craft's fuel and reserve.
+  claim result.schedule.loaded_kg == mission.craft.fuel_kg
+  claim result.schedule.reserve_kg == mission.craft.reserve_kg
+
+  // Only a whole revolution's average below the floor leads to a pair.
+  claim every pair in result.schedule.pairs { pair.average_km < mission.band.floor_km }
+
+  // Every burn is after the start, and before the end and any reentry.
+  claim every pair in result.schedule.pairs {
+    mission.start < pair.first.at and pair.second.at < (result.reentry else end)
+  }
+
+  // The fuel is only said to run out when a pair would touch the reserve.
+  claim if result.shortage is some(shortage) {
+    result.schedule.left_kg - shortage.needed_kg < mission.craft.reserve_kg
+  }
+
+  var flight = launch(mission, case), outlook = Forecast { case, schedule: Schedule(mission.craft) }
+  loop {
+    invariant outlook.schedule.loaded_kg == mission.craft.fuel_kg
+    invariant outlook.schedule.reserve_kg == mission.craft.reserve_kg
+    invariant outlook.reentry is none and mission.start <= flight.now
+    invariant every booked in outlook.schedule.pairs { booked.average_km < mission.band.floor_km }
+    invariant every booked in outlook.schedule.pairs {
+      mission.start < booked.first.at and booked.second.at <= flight.now and booked.second.at < end
+    }
+
+    invariant if outlook.shortage is some(shortage) {
+      outlook.schedule.left_kg - shortage.needed_kg < mission.craft.reserve_kg
+    }
+
+    revolution = flight.fly_revolution() catch reentered {
       if reentered.at < end { outlook.reentry = reentered.at }
       break
     }
+
+    if flight.now >= end { break }
+
+    // The orbit only sinks further after a shortage, so no later pair would be any cheaper.
+    if outlook.shortage is not none { continue }
+
+    outlook.averages = widened(outlook.averages, revolution.average_km)
+    pair =
+      plan_lift(revolution, mission.band, mission.craft, flight.mass_kg, flight.now) else continue
+    if not outlook.schedule.can_afford(pair) {
+      outlook.shortage = Shortage { at: flight.now, needed_kg: pair.fuel_kg() }
+      continue
+    }
+
+    flight = after_pair(flight, pair) else continue
+    if flight.now >= end { break }
+    outlook.schedule.book(pair)
   }
 
   outlook
+}
+
+// Tries the pair on a copy of the flight. Returns none if the craft would reenter before the second
+// burn, since it's then no use starting.
+fn after_pair(flight: Flight, pair: Pair) -> Flight? {
+  proved require flight.now <= pair.first.at
+  claim if result is some(later) { later.now == pair.second.at }
+
+  var trial = flight
+  trial.fly_pair(pair) catch _ { return none }
+  trial
+}
+
+fn widened(extremes: Extremes?, km: F64) -> Extremes {
+  so_far = extremes else return Extremes { lowest_km: km, highest_km: km }
+  Extremes { lowest_km: min(so_far.lowest_km, km), highest_km: max(so_far.highest_km, km) }
 }
 
 fn launch(mission: Mission, case: Case) -> Flight {

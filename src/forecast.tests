@@ -2,17 +2,22 @@ import ./mission { parse }
 import ./samples { changed, short_mission }
 
 const day = 24 * 3600
+const unpowered = changed(`"reserve_kg": 0.5`, `"reserve_kg": 2`)
+
+fn whole_life(source: Str, case: Case = :normal) -> Forecast {
+  plan = parse(source)
+  forecast(plan, case, plan.start + 365 * day)
+}
 
 fn days_aloft(source: Str, case: Case) -> F64 {
-  plan = parse(source)
-  reentry = forecast(plan, case, plan.start + 365 * day).reentry else panic("it should come down")
-  F64(reentry - plan.start) / F64(day)
+  reentry = whole_life(source, case).reentry else panic("it should come down")
+  F64(reentry - parse(source).start) / F64(day)
 }
 
 test "twice the density halves a craft's life" {
-  normal = days_aloft(short_mission, :normal)
-  expect (days_aloft(short_mission, :thin) / normal).is_near(2.0, 0.04)
-  expect (days_aloft(short_mission, :dense) / normal).is_near(0.5, 0.01)
+  normal = days_aloft(unpowered, :normal)
+  expect (days_aloft(unpowered, :thin) / normal).is_near(2.0, 0.04)
+  expect (days_aloft(unpowered, :dense) / normal).is_near(0.5, 0.01)
 }
 
 test "twice the area is the same as twice the density" {
@@ -22,7 +27,64 @@ test "twice the area is the same as twice the density" {
 
 test "a reentry is only reported if it's before the end" {
   plan = parse(short_mission)
-  reentry = forecast(plan, :dense, plan.start + 365 * day).reentry else panic("it should come down")
+  reentry = whole_life(short_mission, :dense).reentry else panic("it should come down")
   expect forecast(plan, :dense, reentry + 1).reentry == reentry
   expect forecast(plan, :dense, reentry).reentry is none
+}
+
+test "the band is held until the fuel runs out, and then the craft comes down" {
+  outlook = whole_life(short_mission, each(Case.all))
+  averages = outlook.averages else panic("it went round")
+  shortage = outlook.shortage else panic("the fuel should run out")
+  expect outlook.schedule.pairs.size == 3
+  expect 289.0 < averages.lowest_km < 290.0 and 305.0 < averages.highest_km <= 310.0
+  expect outlook.schedule.pairs[2].second.at < shortage.at < (outlook.reentry else 0)
+}
+
+// Drag at the band's middle is ½ ρ v² Cd A / m, where v is 7.73 km/s less 0.30 km/s of tailwind.
+test "the burns make up for what drag takes away" {
+  pairs = whole_life(short_mission).schedule.pairs
+  made_up = pairs[1..].sum(pair => pair.first.delta_v_m_s + pair.second.delta_v_m_s)
+  drag = 0.5 * 2.5e-11 * 7430.0 * 7430.0 * 2.2 * 2.0 / 101.3
+  expect (made_up / (drag * F64(pairs[2].first.at - pairs[0].first.at))).is_near(1.0, 0.03)
+}
+
+test "a perigee far below the floor triggers nothing while the average is in the band" {
+  plan = parse(changed(`295, "apogee_km": 305`, `250, "apogee_km": 366`))
+  outlook = forecast(plan, :thin, plan.start + 2 * day)
+  expect outlook.schedule.pairs.is_empty()
+  expect outlook.averages is some(averages) and 290.0 < averages.lowest_km < 310.0
+}
+
+test "a craft that starts below the band is lifted after its first revolution" {
+  plan = parse(changed(`295, "apogee_km": 305`, `280, "apogee_km": 280`))
+  pairs = forecast(plan, :normal, plan.start + day).schedule.pairs
+  expect pairs.size == 1 and 89 * 60 <= pairs[0].first.at - plan.start <= 91 * 60
+}
+
+test "a pair flies with exactly enough fuel, and not with a milligram less" {
+  first = whole_life(short_mission).schedule.pairs[0]
+  reserve_kg = 2 - first.fuel_kg()
+  enough = whole_life(changed(`"reserve_kg": 0.5`, `"reserve_kg": ` + "{reserve_kg}"))
+  expect enough.schedule.pairs == [first] and enough.schedule.left_kg == reserve_kg
+
+  short = whole_life(changed(`"reserve_kg": 0.5`, `"reserve_kg": ` + "{reserve_kg + 0.000001}"))
+  expect short.schedule.pairs.is_empty() and short.schedule.left_kg == 2
+  expect short.shortage == Shortage { at: first.first.at, needed_kg: first.fuel_kg() }
+}
+
+test "a pair that the end cuts in two isn't listed" {
+  plan = parse(short_mission)
+  first = whole_life(short_mission).schedule.pairs[0]
+  expect forecast(plan, :normal, first.second.at).schedule.pairs.is_empty()
+  expect forecast(plan, :normal, first.second.at + 1).schedule.pairs == [first]
+}
+
+test "a pair isn't started if the craft would reenter before its second burn" {
+  source = changed(`295, "apogee_km": 305`, `172, "apogee_km": 172`)
+    .replace(`"floor_km": 290, "ceiling_km": 310`, `"floor_km": 170, "ceiling_km": 171`)
+  outlook = whole_life(source, :dense)
+  expect outlook.averages is some(averages) and averages.lowest_km < 170.0
+  expect outlook.schedule.pairs.is_empty() and outlook.shortage is none
+  expect outlook.reentry is not none
 }

@@ -28,7 +28,7 @@ fn run(options: Options) -> Text {
   }
 
   end = until.start_of_day().seconds()
-  report(parallel.map(Case.all, case => forecast(plan, case, end)), until)
+  report(plan, parallel.map(Case.all, case => forecast(plan, case, end)), until)
 }
 
 fn main() -> u8 {

@@ -7,15 +7,12 @@ fn with_tool(scene: fn()) {
   scenarios.run(main, autostart: false, files: [("mission.json", short_mission)], scene)
 }
 
-test "the forecast stops at --until" with scenarios {
-  with_tool(() => {
-    expect run_command("mission.json --until 2027-03-15").stdout == """
-      Air     Reentry
-      thin    not before 2027-03-15
-      normal  2027-03-10
-      dense   2027-03-05
+const short_report: [u8] = embed "../test/golden/short_mission.txt"
 
-      """
+test "the report lists each case's burns and a summary, as far as --until" with scenarios {
+  with_tool(() => {
+    expect run_command("mission.json --until 2027-03-25")
+      == CommandResult { stdout: short_report.utf8_lossy() }
   })
 }
 

@@ -3,6 +3,7 @@ import json { Json }
 import time
 import ./air { Air }
 import ./craft { Craft, Positive }
+import ./lift { Band }
 import ./orbit { Elements, LowAltitude }
 
 pub type Case = thin | normal | dense
@@ -23,6 +24,7 @@ data File is Json {
   start: time.Timestamp,
   orbit: Elements,
   craft: Craft,
+  band: Band,
   air: List<air.Row>,
   density_factors: DensityFactors = DensityFactors {},
   reentry_km: LowAltitude = 120.0,
@@ -32,6 +34,7 @@ pub data Mission {
   start: Int,  // in seconds since the start of 1970
   orbit: Elements,
   craft: Craft,
+  band: Band,
   air: Air,
   density_factors: DensityFactors,
   reentry_km: F64,
@@ -42,12 +45,12 @@ pub data Invalid { why: Text }
 pub fn parse(source: [u8]) -> Mission {
   file = json.decode_strict<File>(source) catch e { fail Invalid { why: "{e}" } }
   table = Air.new(file.air) catch e { fail Invalid { why: "the air table {e}" } }
-  if file.orbit.perigee_km <= file.reentry_km {
-    fail Invalid { why: "the perigee must be above the reentry altitude of {file.reentry_km} km" }
+  if min(file.orbit.perigee_km, file.band.floor_km) <= file.reentry_km {
+    fail Invalid { why: "the perigee and the band must be above {file.reentry_km} km (reentry_km)" }
   }
 
   // Nearly all of the drag is felt between these, and a guess at it could be out many times over.
-  (lowest, highest) = (file.reentry_km, file.orbit.perigee_km)
+  (lowest, highest) = (file.reentry_km, max(file.orbit.perigee_km, file.band.ceiling_km))
   if table.bottom_km() > lowest or table.top_km() < highest {
     fail Invalid { why: "the air table must reach from {lowest} km (reentry_km) to {highest} km" }
   }
@@ -56,6 +59,7 @@ pub fn parse(source: [u8]) -> Mission {
     start: file.start.moment().seconds(),
     orbit: file.orbit,
     craft: file.craft,
+    band: file.band,
     air: table,
     density_factors: file.density_factors,
     reentry_km: file.reentry_km,

@@ -38,11 +38,17 @@ test "a mission that can't be right is refused, with the reason" {
   expect refusal(changed("3.7e-12", "0")) == `"air[4].kg_per_m3": must be over 0, and at most 1000`
   expect refusal(changed("3.7e-12", "3.7e-2")) == "the air table is denser at 400 km than below it"
   expect refusal(extended(`"reentry": 150`))
-    == "line 8: reentry isn't allowed here. Did you mean reentry_km?"
+    == "line 9: reentry isn't allowed here. Did you mean reentry_km?"
   expect refusal(extended(`"reentry_km": 295`))
-    == "the perigee must be above the reentry altitude of 295 km"
+    == "the perigee and the band must be above 295 km (reentry_km)"
+  expect refusal(changed(`"floor_km": 290`, `"floor_km": 120`))
+    == "the perigee and the band must be above 120 km (reentry_km)"
+  expect refusal(changed(`"floor_km": 290`, `"floor_km": 310`))
+    == `"band": floor_km must be below ceiling_km`
+  expect refusal(changed(`"ceiling_km": 310`, `"ceiling_km": 450`))
+    == "the air table must reach from 120 km (reentry_km) to 450 km"
   expect refusal(extended(`"reentry_km": 80`))
-    == "the air table must reach from 80 km (reentry_km) to 295 km"
+    == "the air table must reach from 80 km (reentry_km) to 310 km"
   expect refusal(changed(`295, "apogee_km": 305`, `401, "apogee_km": 401`))
     == "the air table must reach from 120 km (reentry_km) to 401 km"
   expect refusal(extended(`"density_factors": {"thin": 1.5}`))

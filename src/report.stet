@@ -1,17 +1,84 @@
-// Writes the forecasts out for a person to read.
+// Writes the forecasts out for a person to read: each case's burns, and then a summary.
 import time
 import unicode
+import ./craft { Kg }
 import ./forecast { Forecast }
+import ./mission { Mission }
+import ./schedule { Schedule }
 
-pub fn report(forecasts: [Forecast], until: time.Date) -> Text {
-  var rows: List<List<Text>> = [["Air", "Reentry"]]
-  for forecast in forecasts {
-    rows.push([forecast.case.name, date(forecast.reentry, until)])
+pub fn report(mission: Mission, forecasts: [Forecast], until: time.Date) -> Text {
+  var sections = forecasts.map(forecast => details(mission, forecast))
+  sections.push(summary(forecasts, until))
+  sections.join("\n")
+}
+
+fn details(mission: Mission, forecast: Forecast) -> Text {
+  factor = mission.density_factors.of_case(forecast.case)
+  var text = "In {forecast.case.name} air (the table's density x {factor})\n"
+  text.add(
+    if forecast.schedule.pairs.is_empty() { "No burns.\n" } else { burns(forecast.schedule) }
+  )
+
+  if forecast.averages is some(averages) {
+    text.add("While the fuel lasts, the average altitude is ")
+    text.add("{averages.lowest_km.to_fixed(2)} to {averages.highest_km.to_fixed(2)} km.\n")
   }
 
-  unicode.format_table(rows, [])
+  if forecast.shortage is some(shortage) {
+    text.add(
+      "The fuel runs out at {timestamp(shortage.at)}: a pair needs {shortage.needed_kg} kg, "
+    )
+    text.add("and there's {forecast.schedule.usable_kg()} kg above the reserve.\n")
+  }
+
+  text
 }
 
-fn date(event: Int?, until: time.Date) -> Text {
-  if event is some(at) { "{time.date(Moment.from_seconds(at))}" } else { "not before {until}" }
+fn burns(schedule: Schedule) -> Text {
+  var rows: List<List<Text>> = [
+    ["Pair", "Time", "Average (km)", "Delta-v (m/s)", "Fuel used (kg)", "Fuel left (kg)"],
+  ]
+  var left_kg: Kg = schedule.loaded_kg
+  for index, pair in schedule.pairs {
+    for (burn, average) in [(pair.first, pair.average_km.to_fixed(2)), (pair.second, "")] {
+      left_kg -= burn.fuel_kg
+      delta_v = burn.delta_v_m_s.to_fixed(3)
+      rows.push([
+        "{index + 1}",
+        timestamp(burn.at),
+        average,
+        delta_v,
+        "{burn.fuel_kg}",
+        "{left_kg}",
+      ])
+    }
+  }
+
+  unicode.format_table(rows, [:right, :left, :right, :right, :right, :right])
 }
+
+fn summary(forecasts: [Forecast], until: time.Date) -> Text {
+  var rows: List<List<Text>> = [["Air", "Pairs", "Fuel left (kg)", "Fuel runs out", "Reentry"]]
+  for forecast in forecasts {
+    reentry = if forecast.reentry is some(at) { date(at) } else { "not before {until}" }
+    fuel_out = match (forecast.shortage, forecast.reentry) {
+      (some(shortage), _) => date(shortage.at)
+      (none, some(_)) => "not before reentry"
+      (none, none) => "not before {until}"
+    }
+
+    schedule = forecast.schedule
+    rows.push([
+      forecast.case.name,
+      "{schedule.pairs.size}",
+      "{schedule.left_kg}",
+      fuel_out,
+      reentry,
+    ])
+  }
+
+  unicode.format_table(rows, [:left, :right, :right])
+}
+
+fn date(at: Int) -> Text { "{time.date(Moment.from_seconds(at))}" }
+fn timestamp(at: Int) -> Text { "{time.Timestamp.of(Moment.from_seconds(at))}" }

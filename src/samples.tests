@@ -8,6 +8,7 @@ pub const short_mission = """
       "dry_mass_kg": 100, "fuel_kg": 2, "reserve_kg": 0.5,
       "area_m2": 2, "specific_impulse_s": 220
     },
+    "band": \{"floor_km": 290, "ceiling_km": 310},
     "air": [
       \{"height_km": 100, "kg_per_m3": 5.3e-7},
       \{"height_km": 150, "kg_per_m3": 2.1e-9},

@@ -42,6 +42,7 @@ pub fn Schedule.book(edit self, pair: Pair) {
   proved require @can_afford(pair)
   proved require if @pairs.last() is some(previous) { previous.second.at < pair.first.at }
   claim identical(@pairs, old @pairs + [pair])
+  claim @loaded_kg == old @loaded_kg and @reserve_kg == old @reserve_kg
 
   @left_kg -= pair.fuel_kg()
   @pairs.push(pair)
