@@ -9,6 +9,9 @@
     "specific_impulse_s": 220
   },
   "band": {"floor_km": 390, "ceiling_km": 410},
+  "forbidden": [
+    {"from": "2027-04-10T00:00:00Z", "to": "2027-04-20T00:00:00Z"}
+  ],
   "air": [
     {"height_km": 120, "kg_per_m3": 2.438e-8},
     {"height_km": 150, "kg_per_m3": 2.070e-9},

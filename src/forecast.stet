@@ -1,9 +1,14 @@
 // Flies a mission under one case of the atmosphere, lifting the orbit whenever it sinks.
 import ./craft { Kg }
 import ./flight { Conditions, Flight }
+import ./forbidden { earliest_start, is_allowed }
 import ./lift { plan_lift }
 import ./mission { Case, Mission }
 import ./schedule { Pair, Schedule }
+
+// How long a planned pair may wait for a forbidden period. After a longer wait, it's planned again
+// from a newer average. This is longer than any low orbit's revolution, so no chance is missed.
+const longest_wait_seconds = 3 * 3600
 
 // The first pair that the fuel above the reserve couldn't pay for.
 pub data Shortage { at: Int, needed_kg: Kg }
@@ -27,6 +32,11 @@ pub fn forecast(mission: Mission, case: Case, end: Int) -> Forecast {
   // Only a whole revolution's average below the floor leads to a pair.
   claim every pair in result.schedule.pairs { pair.average_km < mission.band.floor_km }
 
+  // No burn falls in a forbidden period.
+  claim every pair in result.schedule.pairs {
+    is_allowed(mission.forbidden, pair.first.at) and is_allowed(mission.forbidden, pair.second.at)
+  }
+
   // Every burn is after the start, and before the end and any reentry.
   claim every pair in result.schedule.pairs {
     mission.start < pair.first.at and pair.second.at < (result.reentry else end)
@@ -47,6 +57,11 @@ pub fn forecast(mission: Mission, case: Case, end: Int) -> Forecast {
       mission.start < booked.first.at and booked.second.at <= flight.now and booked.second.at < end
     }
 
+    invariant every booked in outlook.schedule.pairs {
+      is_allowed(mission.forbidden, booked.first.at)
+        and is_allowed(mission.forbidden, booked.second.at)
+    }
+
     invariant if outlook.shortage is some(shortage) {
       outlook.schedule.left_kg - shortage.needed_kg < mission.craft.reserve_kg
     }
@@ -62,13 +77,17 @@ pub fn forecast(mission: Mission, case: Case, end: Int) -> Forecast {
     if outlook.shortage is not none { continue }
 
     outlook.averages = widened(outlook.averages, revolution.average_km)
-    pair =
+    lift =
       plan_lift(revolution, mission.band, mission.craft, flight.mass_kg, flight.now) else continue
-    if not outlook.schedule.can_afford(pair) {
-      outlook.shortage = Shortage { at: flight.now, needed_kg: pair.fuel_kg() }
+    if not outlook.schedule.can_afford(lift) {
+      outlook.shortage = Shortage { at: flight.now, needed_kg: lift.fuel_kg() }
       continue
     }
 
+    latest = flight.now + longest_wait_seconds
+    start =
+      earliest_start(mission.forbidden, flight.now, latest, lift.coast_seconds()) else continue
+    pair = lift.moved_to(start)
     flight = after_pair(flight, pair) else continue
     if flight.now >= end { break }
     outlook.schedule.book(pair)

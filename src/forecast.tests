@@ -1,4 +1,5 @@
-import ./mission { parse }
+import ./forbidden { Period }
+import ./mission { Mission, parse }
 import ./samples { changed, short_mission }
 
 const day = 24 * 3600
@@ -87,4 +88,41 @@ test "a pair isn't started if the craft would reenter before its second burn" {
   expect outlook.averages is some(averages) and averages.lowest_km < 170.0
   expect outlook.schedule.pairs.is_empty() and outlook.shortage is none
   expect outlook.reentry is not none
+}
+
+fn life_with(periods: [Period]) -> Forecast {
+  plan = Mission { ..parse(short_mission), forbidden: copy periods }
+  forecast(plan, :normal, plan.start + 365 * day)
+}
+
+test "one forbidden second on either burn puts the pair off by a second" {
+  usual = life_with([]).schedule.pairs[0]
+  at = each(usual.first.at, usual.second.at)
+  expect life_with([Period { from: at, to: at }]).schedule.pairs[0]
+    == usual.moved_to(usual.first.at + 1)
+}
+
+test "after a long forbidden period, a larger lift starts at once" {
+  usual = life_with([]).schedule.pairs[0]
+  period = Period { from: usual.first.at - day, to: usual.first.at + 2 * day }
+  late = life_with([period]).schedule.pairs[0]
+  expect late.first.at == period.to + 1
+  expect late.average_km < 280.0 and late.fuel_kg() > usual.fuel_kg()
+}
+
+test "a pair finds two free seconds that are just the right time apart" {
+  usual = life_with([]).schedule.pairs[0]
+  wanted = usual.moved_to(usual.first.at + 1234)
+  periods = [
+    Period { from: wanted.second.at + 1, to: wanted.second.at + day },
+    Period { from: 0, to: wanted.first.at - 1 },
+    Period { from: wanted.first.at + 1, to: wanted.second.at - 1 },
+  ]
+  expect life_with(periods).schedule.pairs[0] == wanted
+}
+
+test "a craft that may never burn comes down as one with no fuel to spare does" {
+  outlook = life_with([Period { from: 0, to: 1 << 40 }])
+  expect outlook.schedule.pairs.is_empty() and outlook.schedule.left_kg == 2
+  expect outlook.reentry == whole_life(unpowered).reentry
 }

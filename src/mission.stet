@@ -3,6 +3,7 @@ import json { Json }
 import time
 import ./air { Air }
 import ./craft { Craft, Positive }
+import ./forbidden { Period }
 import ./lift { Band }
 import ./orbit { Elements, LowAltitude }
 
@@ -20,11 +21,14 @@ pub fn DensityFactors.of_case(self, case: Case) -> F64 {
   }
 }
 
+data Span { from: time.Timestamp, to: time.Timestamp } where from <= to, "ends before it begins"
+
 data File is Json {
   start: time.Timestamp,
   orbit: Elements,
   craft: Craft,
   band: Band,
+  forbidden: List<Span> = [],
   air: List<air.Row>,
   density_factors: DensityFactors = DensityFactors {},
   reentry_km: LowAltitude = 120.0,
@@ -35,6 +39,7 @@ pub data Mission {
   orbit: Elements,
   craft: Craft,
   band: Band,
+  forbidden: List<Period>,
   air: Air,
   density_factors: DensityFactors,
   reentry_km: F64,
@@ -56,12 +61,19 @@ pub fn parse(source: [u8]) -> Mission {
   }
 
   Mission {
-    start: file.start.moment().seconds(),
+    start: seconds(file.start),
     orbit: file.orbit,
     craft: file.craft,
     band: file.band,
+    forbidden: file.forbidden.map(span => Period {
+      from: seconds(span.from),
+      to: seconds(span.to),
+    }),
     air: table,
     density_factors: file.density_factors,
     reentry_km: file.reentry_km,
   }
 }
+
+// Rounds down. Burns fall on whole seconds, so that never frees one that a period forbids.
+fn seconds(timestamp: time.Timestamp) -> Int { timestamp.moment().seconds() }

@@ -18,6 +18,22 @@ test "a start may have an offset and a fraction of a second" {
   expect parse(changed("00:00:00Z", "02:00:00.75+02:00")).start == 1_803_859_200
 }
 
+test "forbidden periods are read as whole seconds, even before 1970" {
+  mission = parse(extended("""
+    "forbidden": [
+      \{"from": "2027-03-01T00:00:10.9Z", "to": "2027-03-01T01:00:20.9+01:00"},
+      \{"from": "1969-12-31T23:59:58.5Z", "to": "1969-12-31T23:59:58.5Z"}
+    ]
+    """))
+  expect mission.forbidden
+    == [Period { from: 1_803_859_210, to: 1_803_859_220 }, Period { from: -2, to: -2 }]
+}
+
+test "a forbidden period that runs backward is refused" {
+  backward = `"forbidden": [{"from": "2027-03-02T00:00:00Z", "to": "2027-03-01T00:00:00Z"}]`
+  expect refusal(extended(backward)) == `"forbidden[0]": ends before it begins`
+}
+
 test "a mission that can't be right is refused, with the reason" {
   expect refusal(changed(`"area_m2": 2, `, "")) == `"craft.area_m2": is needed`
   expect refusal(changed(`"area_m2": 2`, `"area_m2": 0`))

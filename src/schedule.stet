@@ -12,6 +12,16 @@ pub data Pair {
 
 pub fn Pair.fuel_kg(self) -> Kg { @first.fuel_kg + @second.fuel_kg }
 
+pub fn Pair.coast_seconds(self) -> Int { @second.at - @first.at }
+
+pub fn Pair.moved_to(self, start: Int) -> Pair {
+  Pair {
+    ..self,
+    first: Burn { ..@first, at: start },
+    second: Burn { ..@second, at: start + @coast_seconds() },
+  }
+}
+
 pub type Schedule {
   pub readonly loaded_kg: Mass,
   pub readonly reserve_kg: Mass,
