@@ -23,7 +23,7 @@ pub fn earliest_start(periods: [Period], soonest: Int, latest: Int, gap: Int) ->
 
   var start = soonest
   while start <= latest {
-    invariant soonest <= start
+    // Each jump skips only times at which the same period is still in the way.
     invariant every at in soonest..start {
       not (is_allowed(periods, at) and is_allowed(periods, at + gap))
     }

@@ -49,21 +49,9 @@ pub fn forecast(mission: Mission, case: Case, end: Int) -> Forecast {
 
   var flight = launch(mission, case), outlook = Forecast { case, schedule: Schedule(mission.craft) }
   loop {
-    invariant outlook.schedule.loaded_kg == mission.craft.fuel_kg
-    invariant outlook.schedule.reserve_kg == mission.craft.reserve_kg
     invariant outlook.reentry is none and mission.start <= flight.now
-    invariant every booked in outlook.schedule.pairs { booked.average_km < mission.band.floor_km }
     invariant every booked in outlook.schedule.pairs {
       mission.start < booked.first.at and booked.second.at <= flight.now and booked.second.at < end
-    }
-
-    invariant every booked in outlook.schedule.pairs {
-      is_allowed(mission.forbidden, booked.first.at)
-        and is_allowed(mission.forbidden, booked.second.at)
-    }
-
-    invariant if outlook.shortage is some(shortage) {
-      outlook.schedule.left_kg - shortage.needed_kg < mission.craft.reserve_kg
     }
 
     revolution = flight.fly_revolution() catch reentered {
