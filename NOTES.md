@@ -3,7 +3,8 @@
 ## Open questions about the spec
 - **Should the last of the fuel buy a smaller lift?** The spec says that a pair starts only if
   there's fuel for both burns. So the first pair that can't be paid for in full ends the upkeep, and
-  that is when "the fuel runs out". Up to one pair's worth is left over, besides the reserve.
+  that is when "the fuel runs out". What's left over can be a lot if that pair is a large one, as
+  it is in a wide band or after a long forbidden period.
 - **Should the orbit be lifted early, ahead of a long forbidden period?** The spec lifts it "when it
   sinks", so a lift is only ever put off. The orbit can then sink well below the band, or reenter
   with fuel aboard.
@@ -20,3 +21,24 @@
 5. The fuel that's left is what was loaded, less what the listed burns used.
 6. Only air brings the orbit down. The arithmetic doesn't, however long the forecast.
 7. A lift never takes the average altitude over the top of the band.
+
+## Other rules
+- A revolution runs for one swing of the altitude, from wherever the craft is. Averaging starts
+  afresh after a pair's second burn, so no average includes a burn.
+- The orbit dips just under the floor before each lift, since that's what triggers it.
+- A forbidden period may lie between the two burns of a pair. Periods may overlap, in any order.
+- A pair waits up to three hours for a forbidden period. After that it's planned again, from a newer
+  average.
+- The fuel can run out during a forbidden period, as soon as the lift needed costs too much.
+- A pair isn't started if the craft would reenter before its second burn, and isn't listed if its
+  second burn is past the end of the forecast.
+- Burns fall on whole seconds, and the mission's times are rounded down to one. Leap seconds are
+  ignored. Reentry is looked for once a minute.
+- A burn's fuel is rounded up to the milligram.
+- An orbit above the band is left to sink into it.
+- The air's rows may come in any order, but no height may repeat, and density may not rise with
+  height. It falls exponentially between rows, and goes on falling above the table as it did between
+  the last two.
+- The perigee and the band must be above the reentry altitude. A member that the mission file
+  doesn't have is an error, so that a misspelled one can't go unnoticed.
+- No forecast goes past the start of 9999-12-31.
