@@ -8,6 +8,10 @@
 - **Should the orbit be lifted early, ahead of a long forbidden period?** The spec lifts it "when it
   sinks", so a lift is only ever put off. The orbit can then sink well below the band, or reenter
   with fuel aboard.
+- **Which edge gives way when the average drifts by more than the band allows?** With no burn at
+  all, it drifts up and down as the perigee turns: by about 15 m on a round orbit, 200 m on a very
+  oval one, and 16 km over decades on such an orbit near 63.4°. The ceiling is kept, and the floor
+  gives way.
 - **Is "engine efficiency" the specific impulse?** It's taken to be, in seconds. The spec gives no
   thrust, so a burn is an instant. That suits a chemical engine, and not an ion engine.
 - **How thin is thin, and how dense is dense?** Half and twice the table's density, unless the
@@ -26,6 +30,10 @@
 - A revolution runs for one swing of the altitude, from wherever the craft is. Averaging starts
   afresh after a pair's second burn, so no average includes a burn.
 - The orbit dips just under the floor before each lift, since that's what triggers it.
+- If an average would pass the ceiling at any time after a lift, that case is planned again from the
+  start, with headroom under the ceiling. That's a tenth of the band's width or 10 m, whichever is
+  more, doubled until it's enough. Headroom beyond half the width also puts lifts off until the
+  average is that much further down. So a later `--until` can change such a mission's earlier burns.
 - A forbidden period may lie between the two burns of a pair. Periods may overlap, in any order.
 - A pair waits up to three hours for a forbidden period. After that it's planned again, from a newer
   average.

@@ -10,6 +10,8 @@ import ./schedule { Pair, Schedule }
 // from a newer average. This is longer than any low orbit's revolution, so no chance is missed.
 const longest_wait_seconds = 3 * 3600
 
+const least_headroom_km = 0.01  // the finest altitude that the report shows
+
 // The first pair that the fuel above the reserve couldn't pay for.
 pub data Shortage { at: Int, needed_kg: Kg }
 
@@ -17,6 +19,7 @@ pub data Extremes { lowest_km: F64, highest_km: F64 }
 
 pub data Forecast {
   case: Case,
+  headroom_km: F64,  // how far under the ceiling the lifts take the band to end
   schedule: Schedule,
   averages: Extremes? = none,  // of the revolutions up to the shortage
   shortage: Shortage? = none,
@@ -24,6 +27,11 @@ pub data Forecast {
 }
 
 // Forecasts what happens before `end`.
+//
+// Even with no burn, an average drifts up and down as the bulge turns the perigee: by meters on a
+// round orbit, and by kilometers on an oval one near an inclination of 63.4°. Whether that outruns
+// the drag is only known by flying, so if it takes a lifted orbit over the ceiling, the mission is
+// flown again with more headroom. That ends, since with enough headroom nothing is lifted.
 pub fn forecast(mission: Mission, case: Case, end: Int) -> Forecast {
   // The schedule's own claims are about this craft's fuel and reserve.
   claim result.schedule.loaded_kg == mission.craft.fuel_kg
@@ -47,7 +55,18 @@ pub fn forecast(mission: Mission, case: Case, end: Int) -> Forecast {
     result.schedule.left_kg - shortage.needed_kg < mission.craft.reserve_kg
   }
 
-  var flight = launch(mission, case), outlook = Forecast { case, schedule: Schedule(mission.craft) }
+  width_km = mission.band.ceiling_km - mission.band.floor_km
+  var headroom_km = 0.0
+  loop {
+    if attempt(mission, case, end, headroom_km) is some(outlook) { return outlook }
+    headroom_km = max(2.0 * headroom_km, max(width_km / 10.0, least_headroom_km))
+  }
+}
+
+// Returns none as soon as an average is over the ceiling after a lift.
+fn attempt(mission: Mission, case: Case, end: Int, headroom_km: F64) -> Forecast? {
+  var flight = launch(mission, case)
+  var outlook = Forecast { case, headroom_km, schedule: Schedule(mission.craft) }
   loop {
     invariant outlook.reentry is none and mission.start <= flight.now
     invariant every booked in outlook.schedule.pairs {
@@ -61,12 +80,16 @@ pub fn forecast(mission: Mission, case: Case, end: Int) -> Forecast {
 
     if flight.now >= end { break }
 
+    was_lifted = not outlook.schedule.pairs.is_empty()
+    if was_lifted and revolution.average_km > mission.band.ceiling_km { return none }
+
     // The orbit only sinks further after a shortage, so no later pair would be any cheaper.
     if outlook.shortage is not none { continue }
 
     outlook.averages = widened(outlook.averages, revolution.average_km)
-    lift =
-      plan_lift(revolution, mission.band, mission.craft, flight.mass_kg, flight.now) else continue
+    lift = plan_lift(
+      revolution, mission.band, mission.craft, flight.mass_kg, flight.now, headroom_km,
+    ) else continue
     if not outlook.schedule.can_afford(lift) {
       outlook.shortage = Shortage { at: flight.now, needed_kg: lift.fuel_kg() }
       continue

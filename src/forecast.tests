@@ -1,6 +1,6 @@
 import ./forbidden { Period }
 import ./mission { Mission, parse }
-import ./samples { changed, short_mission }
+import ./samples { changed, oval_mission, short_mission }
 
 const day = 24 * 3600
 const unpowered = changed(`"reserve_kg": 0.5`, `"reserve_kg": 2`)
@@ -125,4 +125,31 @@ test "a craft that may never burn comes down as one with no fuel to spare does" 
   outlook = life_with([Period { from: 0, to: 1 << 40 }])
   expect outlook.schedule.pairs.is_empty() and outlook.schedule.left_kg == 2
   expect outlook.reentry == whole_life(unpowered).reentry
+}
+
+test "an oval orbit's drift doesn't take it over a band that's 20 m wide" {
+  plan = parse(oval_mission(90.0, 1240.0, 1240.02))
+  end = plan.start + 550 * day
+  expect attempt(plan, :thin, end, 0.0) is none
+
+  outlook = forecast(plan, :thin, end)
+  expect outlook.averages is some(averages) and 1240.0 < averages.highest_km <= 1240.02
+  expect outlook.schedule.pairs.size > 50
+  expect outlook.schedule.pairs[3..].all(pair => 1239.95 < pair.average_km < 1240.0)
+}
+
+// At this inclination the perigee stands still, so the drift goes one way for decades.
+test "a drift that takes months to reach the ceiling makes the lift smaller, and no later" {
+  source = oval_mission(63.43, 1243.5, 1244.2)
+    .replace(`"inclination_deg"`, `"argument_of_perigee_deg": 135, "inclination_deg"`)
+    .replace(`"area_m2": 1.5`, `"area_m2": 0.001`)
+  plan = parse(source)
+  brief = forecast(plan, :thin, plan.start + 30 * day)
+  expect brief.headroom_km == 0.0
+
+  long = forecast(plan, :thin, plan.start + 500 * day)
+  expect long.headroom_km > 0.0
+  expect long.averages is some(averages) and 1244.0 < averages.highest_km <= 1244.2
+  expect long.schedule.pairs.size == 1
+  expect long.schedule.pairs[0].first.at == brief.schedule.pairs[0].first.at
 }

@@ -10,6 +10,16 @@ import ./schedule { Burn, Pair }
 pub data Band { floor_km: LowAltitude, ceiling_km: LowAltitude }
   where floor_km < ceiling_km, "floor_km must be below ceiling_km"
 
+// Returns the average below which a lift is due, if lifts are to keep `headroom_km` clear under the
+// ceiling. That's the floor, unless it would leave a lift less than half the band's width to climb.
+pub fn Band.trigger_km(self, headroom_km: F64) -> F64 {
+  claim result <= @floor_km
+  claim if headroom_km <= (@ceiling_km - @floor_km) / 2.0 { result == @floor_km }
+
+  half_width = (@ceiling_km - @floor_km) / 2.0
+  if headroom_km > half_width { @floor_km - (headroom_km - half_width) } else { @floor_km }
+}
+
 // How much of the way to the ceiling a lift aims to go. The transfer is worked out for circles, so
 // on a real orbit it's out by up to a few percent, and the rest is room for that.
 const reach = 0.9
@@ -25,17 +35,18 @@ pub fn plan_lift(
   craft: Craft,
   mass_kg: Kg,
   start: Int,
+  headroom_km: F64 = 0.0,
 ) -> Pair? {
-  claim (result is not none) == (revolution.average_km < band.floor_km)
+  claim (result is not none) == (revolution.average_km < band.trigger_km(headroom_km))
   claim if result is some(pair) {
     pair.average_km == revolution.average_km and pair.first.at == start
   }
 
   average_km = revolution.average_km
-  if not (average_km < band.floor_km) { return none }
+  if not (average_km < band.trigger_km(headroom_km)) { return none }
 
   from = earth.radius_km + average_km
-  to = from + reach * (band.ceiling_km - average_km)
+  to = from + reach * (band.ceiling_km - headroom_km - average_km)
   transfer = (from + to) / 2.0
   half_period = pi * (transfer.powi(3) / earth.gravity_parameter).sqrt()
   coast_seconds = half_period.round().to_int(1, 86_400) else panic("a low orbit takes a few hours")

@@ -1,7 +1,7 @@
 // These tests run the real main on a simulated machine.
 import tasks
 import server/scenarios { CommandResult, run_command, start_command }
-import ./samples { changed, short_mission }
+import ./samples { changed, oval_mission, short_mission }
 
 fn with_tool(scene: fn()) {
   scenarios.run(main, autostart: false, files: [("mission.json", short_mission)], scene)
@@ -27,6 +27,13 @@ test "a forecast that starts near the end of the calendar stops there" with scen
   with_tool(() => {
     result = run_command("-", input: changed("2027-03-01", "9999-12-29"))
     expect result.exit_code == 0 and result.stdout.contains("not before 9999-12-31")
+  })
+}
+
+test "the report says when lifts stay clear of the ceiling" with scenarios {
+  with_tool(() => {
+    result = run_command("- --until 2027-05-01", input: oval_mission(90.0, 1240.0, 1240.02))
+    expect result.stdout.contains("so lifts stay 0.01 km clear of the ceiling.")
   })
 }
 

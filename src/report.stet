@@ -24,6 +24,11 @@ fn details(mission: Mission, forecast: Forecast) -> Text {
     text.add("{averages.lowest_km.to_fixed(2)} to {averages.highest_km.to_fixed(2)} km.\n")
   }
 
+  if forecast.headroom_km > 0.0 {
+    text.add("The average drifts up between burns, so lifts stay ")
+    text.add("{forecast.headroom_km.to_fixed(2)} km clear of the ceiling.\n")
+  }
+
   if forecast.shortage is some(shortage) {
     text.add(
       "The fuel runs out at {timestamp(shortage.at)}: a pair needs {shortage.needed_kg} kg, "

@@ -28,3 +28,24 @@ pub fn changed(from: Str, to: Str) -> Text {
 
 // Returns the sample with more members, such as `"reentry_km": 150`.
 pub fn extended(members: Str) -> Text { changed(`"air":`, members + `, "air":`) }
+
+// An orbit of 500 by 1,900 km, in air so thin that its average drifts up faster than it sinks.
+pub fn oval_mission(inclination_deg: F64, floor_km: F64, ceiling_km: F64) -> Text {
+  """
+    \{
+      "start": "2027-03-01T00:00:00Z",
+      "orbit": \{"perigee_km": 500, "apogee_km": 1900, "inclination_deg": {inclination_deg}},
+      "craft": \{
+        "dry_mass_kg": 150, "fuel_kg": 4, "reserve_kg": 1,
+        "area_m2": 1.5, "specific_impulse_s": 220
+      },
+      "band": \{"floor_km": {floor_km}, "ceiling_km": {ceiling_km}},
+      "air": [
+        \{"height_km": 120, "kg_per_m3": 2.4e-8},
+        \{"height_km": 500, "kg_per_m3": 7e-13},
+        \{"height_km": 800, "kg_per_m3": 1.2e-14},
+        \{"height_km": 2000, "kg_per_m3": 1e-17}
+      ]
+    }
+    """
+}
