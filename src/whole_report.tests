@@ -1,0 +1,134 @@
+// Gives the command generated mission files, and compares every word that it prints with what the
+// plain planner says.
+import time
+import server/scenarios { run_command }
+import ./drafts { Closure, Draft, Zone, until }
+import ./main
+import ./plain_planner { Outcome, plan }
+
+const cases = [("thin", 0.25), ("normal", 1.0), ("dense", 3.0)]
+
+fn expect_plain_report(draft: Draft, closures: [Closure]) {
+  var expected = List<Text>()
+  var summary: List<Text> = ["Air Pairs Fuel left (kg) Fuel runs out Reentry"]
+  for (name, factor) in cases {
+    outcome = plan(draft, closures, factor)
+    expected.push("In {name} air (the table's density x {factor})")
+    expected.append(details(draft, outcome))
+    summary.push("{name} {totals(outcome)}")
+  }
+
+  expected.append(summary)
+  result = run_command("- --until {until}", input: draft.file(closures))
+  expect result.stderr == "" and result.exit_code == 0
+
+  printed = result.stdout.lines().map(line => line.words().list().join(" "))
+  for index, line in expected { expect printed.get(index) == line }
+  expect printed.size == expected.size
+}
+
+fn details(draft: Draft, outcome: Outcome) -> List<Text> {
+  heading = "Pair Time Average (km) Delta-v (m/s) Fuel used (kg) Fuel left (kg)"
+  var lines: List<Text> = [if outcome.pairs.is_empty() { "No burns." } else { heading }]
+  var left_kg = draft.fuel_kg()
+  for index, pair in outcome.pairs {
+    for (burn, average) in [(pair.first, " {pair.average_km.to_fixed(2)}"), (pair.second, "")] {
+      left_kg -= burn.fuel_kg
+      amounts = "{burn.delta_v_m_s.to_fixed(3)} {burn.fuel_kg} {left_kg}"
+      lines.push("{index + 1} {utc(burn.at)}{average} {amounts}")
+    }
+  }
+
+  if outcome.averages.min() is some(lowest) and outcome.averages.max() is some(highest) {
+    range = "{lowest.to_fixed(2)} to {highest.to_fixed(2)} km"
+    lines.push("While the fuel lasts, the average altitude is {range}.")
+  }
+
+  if outcome.shortage is some((at, needed_kg)) {
+    spare = "there's {left_kg - draft.reserve_kg()} kg above the reserve"
+    lines.push("The fuel runs out at {utc(at)}: a pair needs {needed_kg} kg, and {spare}.")
+  }
+
+  lines.push("")
+  lines
+}
+
+fn totals(outcome: Outcome) -> Text {
+  dates = match (outcome.shortage, outcome.reentry) {
+    (some((at, _)), some(reentry)) => "{day(at)} {day(reentry)}"
+    (some((at, _)), none) => "{day(at)} not before {until}"
+    (none, some(reentry)) => "not before reentry {day(reentry)}"
+    (none, none) => "not before {until} not before {until}"
+  }
+
+  "{outcome.pairs.size} {outcome.left_kg} {dates}"
+}
+
+fn utc(at: Int) -> Text { "{time.format(Moment.from_seconds(at)).first_bytes(19)}Z" }
+fn day(at: Int) -> Text { utc(at).first_bytes(10) }
+
+type Nudge = Int where -1500 <= it <= 1500  // milliseconds
+type Edge = begins | ends
+
+// A period that begins or ends within a moment of a burn, since one at random seldom does. Its
+// other end may be anywhere in the 13 hours beyond.
+data Obstacle {
+  case: u8,
+  pair: u8,
+  is_second: Bool,
+  edge: Edge,
+  nudge: Nudge,
+  length: u16,
+  zone: Zone,
+}
+
+type Obstacles = List<Obstacle> where it.size <= 4
+
+// Puts each obstacle in the way of the schedule that the earlier ones left.
+fn placed(draft: Draft, obstacles: [Obstacle]) -> List<Closure> {
+  var closures = List<Closure>()
+  for obstacle in obstacles {
+    pairs = plan(draft, closures, cases[obstacle.case % 3].1).pairs
+    if pairs.is_empty() { continue }
+
+    pair = pairs[Int(obstacle.pair) % pairs.size]
+    burn = if obstacle.is_second { pair.second } else { pair.first }
+    (edge_ms, length_ms) = (1000 * burn.at + obstacle.nudge, 719 * Int(obstacle.length))
+    from_ms = if obstacle.edge is :begins { edge_ms } else { edge_ms - length_ms }
+    closures.push(Closure { from_ms, to_ms: from_ms + length_ms, zone: obstacle.zone })
+  }
+
+  closures
+}
+
+test "a mission file's report is the plain planner's" (draft: Draft, obstacles: Obstacles)
+    with scenarios {
+  scenarios.run(
+    main.main,
+    autostart: false,
+    () => expect_plain_report(draft, placed(draft, obstacles)),
+  )
+}
+
+test "burns get cheaper along a schedule, as the rocket equation says" with scenarios {
+  draft = Draft {
+    start_ms: 999,
+    zone: 23,
+    floor_km: 233,
+    width_km: 2,
+    lead_km: -5,
+    ovality_km: 0,
+    inclination_deg: 52,
+    anomaly_deg: 0,
+    dry_kg: 40,
+    usable_grams: 6000,
+    reserve_grams: 100,
+    impulse_s: 40,
+  }
+
+  outcome = plan(draft, [], 1.0)
+  expect outcome.pairs.size > 10 and outcome.shortage is not none
+  costs = outcome.pairs.map(pair => F64(pair.first.fuel_kg) / pair.first.delta_v_m_s)
+  expect costs[costs.size - 1] < 0.9 * costs[0]
+  scenarios.run(main.main, autostart: false, () => expect_plain_report(draft, []))
+}
