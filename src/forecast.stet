@@ -1,10 +1,12 @@
 // Flies a mission under one case of the atmosphere, lifting the orbit whenever it sinks.
 import ./craft { Kg }
-import ./flight { Conditions, Flight }
+import ./flight { Conditions, Flight, Revolution }
 import ./forbidden { earliest_start, is_allowed }
 import ./lift { plan_lift }
 import ./mission { Case, Mission }
 import ./schedule { Pair, Schedule }
+
+part promises
 
 // How long a planned pair may wait for a forbidden period. After a longer wait, it's planned again
 // from a newer average. This is longer than any low orbit's revolution, so no chance is missed.
@@ -24,6 +26,7 @@ pub data Forecast {
   averages: Extremes? = none,  // of the revolutions up to the shortage
   shortage: Shortage? = none,
   reentry: Int? = none,
+  laps: ProofOnly<List<Lap>> = proof_only([]),
 }
 
 // Forecasts what happens before `end`.
@@ -33,45 +36,37 @@ pub data Forecast {
 // the drag is only known by flying, so if it takes a lifted orbit over the ceiling, the mission is
 // flown again with more headroom. That ends, since with enough headroom nothing is lifted.
 pub fn forecast(mission: Mission, case: Case, end: Int) -> Forecast {
-  // The schedule's own claims are about this craft's fuel and reserve.
-  claim result.schedule.loaded_kg == mission.craft.fuel_kg
-  claim result.schedule.reserve_kg == mission.craft.reserve_kg
-
-  // Only a whole revolution's average below the floor leads to a pair.
-  claim every pair in result.schedule.pairs { pair.average_km < mission.band.floor_km }
-
-  // No burn falls in a forbidden period.
-  claim every pair in result.schedule.pairs {
-    is_allowed(mission.forbidden, pair.first.at) and is_allowed(mission.forbidden, pair.second.at)
-  }
-
-  // Every burn is after the start, and before the end and any reentry.
-  claim every pair in result.schedule.pairs {
-    mission.start < pair.first.at and pair.second.at < (result.reentry else end)
-  }
-
-  // The fuel is only said to run out when a pair would touch the reserve.
-  claim if result.shortage is some(shortage) {
-    result.schedule.left_kg - shortage.needed_kg < mission.craft.reserve_kg
-  }
+  claim is_safe(mission, end, result)
+  claim is_unbroken(mission, case, end, result.laps) and is_finished(mission, case, end, result)
+  claim lists_what_was_flown(end, result)
 
   width_km = mission.band.ceiling_km - mission.band.floor_km
   var headroom_km = 0.0
   loop {
-    if attempt(mission, case, end, headroom_km) is some(outlook) { return outlook }
+    tried = attempt(mission, case, end, headroom_km)
+    if not tried.went_over { return tried.outlook }
     headroom_km = max(2.0 * headroom_km, max(width_km / 10.0, least_headroom_km))
   }
 }
 
-// Returns none as soon as an average is over the ceiling after a lift.
-fn attempt(mission: Mission, case: Case, end: Int, headroom_km: F64) -> Forecast? {
+// An attempt stops as soon as an average goes over the ceiling after a lift.
+data Attempt { outlook: Forecast, went_over: Bool }
+
+fn attempt(mission: Mission, case: Case, end: Int, headroom_km: F64) -> Attempt {
+  claim is_safe(mission, end, result.outlook)
+  claim is_unbroken(mission, case, end, result.outlook.laps)
+  claim lists_what_was_flown(end, result.outlook)
+  claim if not result.went_over { is_finished(mission, case, end, result.outlook) }
+
   var flight = launch(mission, case)
   var outlook = Forecast { case, headroom_km, schedule: Schedule(mission.craft) }
-  loop {
+  while flight.now < end {
     invariant outlook.reentry is none and mission.start <= flight.now
-    invariant every booked in outlook.schedule.pairs {
-      mission.start < booked.first.at and booked.second.at <= flight.now and booked.second.at < end
-    }
+    invariant every booked in outlook.schedule.pairs { booked.second.at <= flight.now }
+    invariant is_safe(mission, end, outlook)
+    invariant is_unbroken(mission, case, end, outlook.laps)
+    invariant identical(flight, left_off(mission, case, outlook.laps, outlook.laps.size))
+    invariant lists_what_was_flown(end, outlook)
 
     revolution = flight.fly_revolution() catch reentered {
       if reentered.at < end { outlook.reentry = reentered.at }
@@ -79,32 +74,41 @@ fn attempt(mission: Mission, case: Case, end: Int, headroom_km: F64) -> Forecast
     }
 
     if flight.now >= end { break }
-
-    was_lifted = not outlook.schedule.pairs.is_empty()
-    if was_lifted and revolution.average_km > mission.band.ceiling_km { return none }
-
-    // The orbit only sinks further after a shortage, so no later pair would be any cheaper.
-    if outlook.shortage is not none { continue }
-
-    outlook.averages = widened(outlook.averages, revolution.average_km)
-    lift = plan_lift(
-      revolution, mission.band, mission.craft, flight.mass_kg, flight.now, headroom_km,
-    ) else continue
-    if not outlook.schedule.can_afford(lift) {
-      outlook.shortage = Shortage { at: flight.now, needed_kg: lift.fuel_kg() }
-      continue
+    if not outlook.schedule.pairs.is_empty() and revolution.average_km > mission.band.ceiling_km {
+      return Attempt { outlook, went_over: true }
     }
 
-    latest = flight.now + longest_wait_seconds
-    start =
-      earliest_start(mission.forbidden, flight.now, latest, lift.coast_seconds()) else continue
-    pair = lift.moved_to(start)
-    flight = after_pair(flight, pair) else continue
-    if flight.now >= end { break }
-    outlook.schedule.book(pair)
+    spec ended = flight
+    pair = outlook.tend(mission, revolution, edit flight)
+    outlook.laps = proof_only(outlook.laps + [Lap { revolution, ended, pair, resumed: flight }])
+    if pair is some(flown) and flight.now < end { outlook.schedule.book(flown) }
   }
 
-  outlook
+  Attempt { outlook, went_over: false }
+}
+
+// Does what a revolution calls for. Returns the pair, if one was flown.
+fn Forecast.tend(
+  edit self,
+  mission: Mission,
+  revolution: Revolution,
+  edit flight: Flight,
+) -> Pair? {
+  // The orbit only sinks further after a shortage, so no later pair would be any cheaper.
+  if @shortage is not none { return none }
+
+  @averages = widened(@averages, revolution.average_km)
+  now = flight.now
+  lift = try plan_lift(revolution, mission.band, mission.craft, flight.mass_kg, now, @headroom_km)
+  if not @schedule.can_afford(lift) {
+    @shortage = Shortage { at: now, needed_kg: lift.fuel_kg() }
+    return none
+  }
+
+  latest = now + longest_wait_seconds
+  pair = lift.moved_to(try earliest_start(mission.forbidden, now, latest, lift.coast_seconds()))
+  flight = try after_pair(flight, pair)
+  pair
 }
 
 // Tries the pair on a copy of the flight. Returns none if the craft would reenter before the second

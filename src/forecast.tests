@@ -130,7 +130,7 @@ test "a craft that may never burn comes down as one with no fuel to spare does" 
 test "an oval orbit's drift doesn't take it over a band that's 20 m wide" {
   plan = parse(oval_mission(90.0, 1240.0, 1240.02))
   end = plan.start + 550 * day
-  expect attempt(plan, :thin, end, 0.0) is none
+  expect attempt(plan, :thin, end, 0.0).went_over
 
   outlook = forecast(plan, :thin, end)
   expect outlook.averages is some(averages) and 1240.0 < averages.highest_km <= 1240.02

@@ -1,0 +1,95 @@
+// What the claims on a forecast mean.
+part of forecast
+
+// What the listed pairs and the shortage may never do.
+pub spec fn is_safe(mission: Mission, end: Int, outlook: Forecast) -> Bool {
+  schedule = outlook.schedule
+
+  // The schedule's own claims are about this craft's fuel and reserve.
+  is_own =
+    schedule.loaded_kg == mission.craft.fuel_kg and schedule.reserve_kg == mission.craft.reserve_kg
+
+  // Only a whole revolution's average below the floor leads to a pair.
+  are_called_for = every pair in schedule.pairs { pair.average_km < mission.band.floor_km }
+
+  // No burn falls in a forbidden period.
+  are_allowed = every pair in schedule.pairs {
+    is_allowed(mission.forbidden, pair.first.at) and is_allowed(mission.forbidden, pair.second.at)
+  }
+
+  // Every burn is after the start, and before the end and any reentry.
+  are_in_flight = every pair in schedule.pairs {
+    mission.start < pair.first.at and pair.second.at < (outlook.reentry else end)
+  }
+
+  // The fuel is only said to run out when a pair would touch the reserve.
+  is_short = if outlook.shortage is some(shortage) {
+    schedule.left_kg - shortage.needed_kg < mission.craft.reserve_kg
+  } else {
+    true
+  }
+
+  is_own and are_called_for and are_allowed and are_in_flight and is_short
+}
+
+// One revolution, and what was done about it. Only proofs keep these.
+pub spec data Lap {
+  revolution: Revolution,
+  ended: Flight,  // as the revolution ended
+  pair: Pair?,
+  resumed: Flight,  // as the next one began
+}
+
+// The flight after the first `count` laps.
+pub spec fn left_off(mission: Mission, case: Case, laps: [Lap], count: Int) -> Flight {
+  if 0 < count <= laps.size { laps[count - 1].resumed } else { launch(mission, case) }
+}
+
+// The laps are this mission's flight from its start, with nothing left out and no other burns.
+pub spec fn is_unbroken(mission: Mission, case: Case, end: Int, laps: [Lap]) -> Bool {
+  every at, lap in laps {
+    goes_on_from(left_off(mission, case, laps, at), lap) and lap.ended.now < end
+  }
+}
+
+spec fn goes_on_from(flight: Flight, lap: Lap) -> Bool {
+  after_revolution(flight) is some((revolution, ended))
+    and identical(revolution, lap.revolution)
+    and identical(ended, lap.ended)
+    and if lap.pair is some(pair) {
+      ended.now <= pair.first.at and identical(after_pair(ended, pair), some(lap.resumed))
+    } else {
+      identical(ended, lap.resumed)
+    }
+}
+
+// The laps go on until the end, or until the craft comes down, which is then the reentry.
+pub spec fn is_finished(mission: Mission, case: Case, end: Int, outlook: Forecast) -> Bool {
+  flight = left_off(mission, case, outlook.laps, outlook.laps.size)
+  if outlook.reentry is some(at) { return reentry_in_revolution(flight) == at and at < end }
+
+  flight.now >= end
+    or (after_revolution(flight) is some((_, later)) and later.now >= end)
+    or (reentry_in_revolution(flight) is some(at) and at >= end)
+}
+
+// The schedule has the laps' pairs and no others, less one that the end cuts off.
+pub spec fn lists_what_was_flown(end: Int, outlook: Forecast) -> Bool {
+  identical(outlook.schedule.pairs, outlook.laps.filter_map(lap => listed_pair(lap, end)))
+}
+
+spec fn listed_pair(lap: Lap, end: Int) -> Pair? {
+  if lap.pair is some(pair) and pair.second.at < end { pair } else { none }
+}
+
+fn after_revolution(flight: Flight) -> (Revolution, Flight)? {
+  var later = flight
+  revolution = later.fly_revolution() catch _ { return none }
+  (revolution, later)
+}
+
+fn reentry_in_revolution(flight: Flight) -> Int? {
+  var later = copy flight
+  _ = later.fly_revolution() catch reentered { return reentered.at }
+  none
+}
