@@ -29,7 +29,7 @@ pub type Revolution { pub readonly average_km: F64 }
 // Flies once round the Earth. That's measured by the angle swept, and not from node to node, since
 // an orbit over the equator has no nodes.
 pub fn Flight.fly_revolution(edit self) -> Revolution {
-  claim @now > old @now
+  claim @now > old @now and @mass_kg == old @mass_kg
   claim if fails Reentered { at } { at == @now }
 
   var angle_left = @state.revolution_angle(), steps = 0.0, altitude_sum = 0.0
@@ -54,6 +54,9 @@ pub fn Flight.fly_revolution(edit self) -> Revolution {
 pub fn Flight.fly_pair(edit self, pair: Pair) {
   proved require @now <= pair.first.at
   claim if succeeds { @now == pair.second.at }
+  claim if succeeds {
+    @mass_kg == old @mass_kg - pair.first.fuel_kg - pair.second.fuel_kg
+  }
 
   @fly_burn(pair.first)
   @fly_burn(pair.second)

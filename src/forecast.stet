@@ -39,6 +39,7 @@ pub fn forecast(mission: Mission, case: Case, end: Int) -> Forecast {
   claim is_safe(mission, end, result)
   claim is_unbroken(mission, case, end, result.laps) and is_finished(mission, case, end, result)
   claim lists_what_was_flown(end, result)
+  claim lifts_when_due(mission, result)
 
   width_km = mission.band.ceiling_km - mission.band.floor_km
   var headroom_km = 0.0
@@ -56,6 +57,7 @@ fn attempt(mission: Mission, case: Case, end: Int, headroom_km: F64) -> Attempt 
   claim is_safe(mission, end, result.outlook)
   claim is_unbroken(mission, case, end, result.outlook.laps)
   claim lists_what_was_flown(end, result.outlook)
+  claim lifts_when_due(mission, result.outlook)
   claim if not result.went_over { is_finished(mission, case, end, result.outlook) }
 
   var flight = launch(mission, case)
@@ -63,10 +65,15 @@ fn attempt(mission: Mission, case: Case, end: Int, headroom_km: F64) -> Attempt 
   while flight.now < end {
     invariant outlook.reentry is none and mission.start <= flight.now
     invariant every booked in outlook.schedule.pairs { booked.second.at <= flight.now }
+    invariant flight.now >= end
+      or flight.mass_kg == mission.craft.dry_mass_kg + outlook.schedule.left_kg
+    invariant every lap in outlook.laps { lap.ended.now <= flight.now }
+    invariant if outlook.shortage is some(shortage) { shortage.at <= flight.now }
     invariant is_safe(mission, end, outlook)
     invariant is_unbroken(mission, case, end, outlook.laps)
     invariant identical(flight, left_off(mission, case, outlook.laps, outlook.laps.size))
     invariant lists_what_was_flown(end, outlook)
+    invariant lifts_when_due(mission, outlook)
 
     revolution = flight.fly_revolution() catch reentered {
       if reentered.at < end { outlook.reentry = reentered.at }

@@ -82,6 +82,53 @@ spec fn listed_pair(lap: Lap, end: Int) -> Pair? {
   if lap.pair is some(pair) and pair.second.at < end { pair } else { none }
 }
 
+// Until the fuel runs out, every lap that's too low can pay for its lift, and gets it if it can.
+pub spec fn lifts_when_due(mission: Mission, outlook: Forecast) -> Bool {
+  every lap in outlook.laps {
+    if has_fuel(outlook, lap) and is_due(mission, outlook.headroom_km, lap) {
+      lift_for(mission, outlook.headroom_km, lap) is some(lift)
+        and cost_kg(lift) <= spare_kg(mission, lap)
+        and takes_first_chance(mission, lap, lift)
+    } else {
+      lap.pair is none
+    }
+  }
+}
+
+spec fn has_fuel(outlook: Forecast, lap: Lap) -> Bool {
+  not (outlook.shortage is some(shortage) and shortage.at <= lap.ended.now)
+}
+
+spec fn is_due(mission: Mission, headroom_km: F64, lap: Lap) -> Bool {
+  lap.revolution.average_km < mission.band.trigger_km(headroom_km)
+}
+
+spec fn lift_for(mission: Mission, headroom_km: F64, lap: Lap) -> Pair? {
+  flight = lap.ended
+  plan_lift(lap.revolution, mission.band, mission.craft, flight.mass_kg, flight.now, headroom_km)
+}
+
+spec fn cost_kg(pair: Pair) -> Kg { pair.first.fuel_kg + pair.second.fuel_kg }
+
+spec fn spare_kg(mission: Mission, lap: Lap) -> Kg {
+  lap.ended.mass_kg - mission.craft.dry_mass_kg - mission.craft.reserve_kg
+}
+
+// There are two excuses for no pair: every start in the next three hours is forbidden, or the craft
+// would reenter before the second burn.
+spec fn takes_first_chance(mission: Mission, lap: Lap, lift: Pair) -> Bool {
+  pair = at_first_chance(mission, lap.ended.now, lift) else return lap.pair is none
+  if after_pair(lap.ended, pair) is none {
+    lap.pair is none
+  } else {
+    identical(lap.pair, some(pair))
+  }
+}
+
+fn at_first_chance(mission: Mission, now: Int, lift: Pair) -> Pair? {
+  lift.moved_to(try earliest_start(mission.forbidden, now, now + 3 * 3600, lift.coast_seconds()))
+}
+
 fn after_revolution(flight: Flight) -> (Revolution, Flight)? {
   var later = flight
   revolution = later.fly_revolution() catch _ { return none }
