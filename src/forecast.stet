@@ -40,6 +40,7 @@ pub fn forecast(mission: Mission, case: Case, end: Int) -> Forecast {
   claim is_unbroken(mission, case, end, result.laps) and is_finished(mission, case, end, result)
   claim lists_what_was_flown(end, result)
   claim lifts_when_due(mission, result)
+  claim runs_out_when_due(mission, result)
 
   width_km = mission.band.ceiling_km - mission.band.floor_km
   var headroom_km = 0.0
@@ -58,6 +59,7 @@ fn attempt(mission: Mission, case: Case, end: Int, headroom_km: F64) -> Attempt 
   claim is_unbroken(mission, case, end, result.outlook.laps)
   claim lists_what_was_flown(end, result.outlook)
   claim lifts_when_due(mission, result.outlook)
+  claim runs_out_when_due(mission, result.outlook)
   claim if not result.went_over { is_finished(mission, case, end, result.outlook) }
 
   var flight = launch(mission, case)
@@ -74,6 +76,7 @@ fn attempt(mission: Mission, case: Case, end: Int, headroom_km: F64) -> Attempt 
     invariant identical(flight, left_off(mission, case, outlook.laps, outlook.laps.size))
     invariant lists_what_was_flown(end, outlook)
     invariant lifts_when_due(mission, outlook)
+    invariant runs_out_when_due(mission, outlook)
 
     revolution = flight.fly_revolution() catch reentered {
       if reentered.at < end { outlook.reentry = reentered.at }

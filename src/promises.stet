@@ -95,6 +95,21 @@ pub spec fn lifts_when_due(mission: Mission, outlook: Forecast) -> Bool {
   }
 }
 
+// The fuel runs out as a lap that's too low ends, for want of just what its lift costs. By
+// lifts_when_due, that's the first lift that's too dear, and no pair comes after it.
+pub spec fn runs_out_when_due(mission: Mission, outlook: Forecast) -> Bool {
+  shortage = outlook.shortage else return true
+  is_last = every pair in outlook.schedule.pairs { pair.second.at < shortage.at }
+  is_aloft = not (outlook.reentry is some(reentry) and reentry <= shortage.at)
+  is_last and is_aloft and any lap in outlook.laps {
+    lap.ended.now == shortage.at
+      and lap.revolution.average_km < mission.band.floor_km
+      and lift_for(mission, outlook.headroom_km, lap) is some(lift)
+      and shortage.needed_kg == cost_kg(lift)
+      and shortage.needed_kg > spare_kg(mission, lap)
+  }
+}
+
 spec fn has_fuel(outlook: Forecast, lap: Lap) -> Bool {
   not (outlook.shortage is some(shortage) and shortage.at <= lap.ended.now)
 }
