@@ -41,6 +41,7 @@ pub fn forecast(mission: Mission, case: Case, end: Int) -> Forecast {
   claim lists_what_was_flown(end, result)
   claim lifts_when_due(mission, result)
   claim runs_out_when_due(mission, result)
+  claim gets_lighter(mission, result.laps)
 
   width_km = mission.band.ceiling_km - mission.band.floor_km
   var headroom_km = 0.0
@@ -60,6 +61,7 @@ fn attempt(mission: Mission, case: Case, end: Int, headroom_km: F64) -> Attempt 
   claim lists_what_was_flown(end, result.outlook)
   claim lifts_when_due(mission, result.outlook)
   claim runs_out_when_due(mission, result.outlook)
+  claim gets_lighter(mission, result.outlook.laps)
   claim if not result.went_over { is_finished(mission, case, end, result.outlook) }
 
   var flight = launch(mission, case)
@@ -77,6 +79,9 @@ fn attempt(mission: Mission, case: Case, end: Int, headroom_km: F64) -> Attempt 
     invariant lists_what_was_flown(end, outlook)
     invariant lifts_when_due(mission, outlook)
     invariant runs_out_when_due(mission, outlook)
+    invariant flight.mass_kg
+      == mission.craft.dry_mass_kg + mission.craft.fuel_kg - outlook.laps.sum(done => used_kg(done))
+    invariant gets_lighter(mission, outlook.laps)
 
     revolution = flight.fly_revolution() catch reentered {
       if reentered.at < end { outlook.reentry = reentered.at }

@@ -42,6 +42,13 @@ pub fn plan_lift(
     pair.average_km == revolution.average_km and pair.first.at == start
   }
 
+  // Each burn is paid for at the mass that the craft has as it fires.
+  claim if result is some(Pair { first, second, .. }) {
+    first.fuel_kg == burn(craft, mass_kg, first.at, first.delta_v_m_s).fuel_kg
+      and second.fuel_kg
+        == burn(craft, mass_kg - first.fuel_kg, second.at, second.delta_v_m_s).fuel_kg
+  }
+
   average_km = revolution.average_km
   if not (average_km < band.trigger_km(headroom_km)) { return none }
 

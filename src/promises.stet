@@ -140,6 +140,18 @@ spec fn takes_first_chance(mission: Mission, lap: Lap, lift: Pair) -> Bool {
   }
 }
 
+// The mass that's flown, and that each lift is worked from, is what the earlier burns left.
+pub spec fn gets_lighter(mission: Mission, laps: [Lap]) -> Bool {
+  launched_kg = mission.craft.dry_mass_kg + mission.craft.fuel_kg
+  every at, lap in laps {
+    lap.ended.mass_kg == launched_kg - laps[..at].sum(done => used_kg(done))
+  }
+}
+
+spec fn used_kg(lap: Lap) -> Kg {
+  if lap.pair is some(pair) { cost_kg(pair) } else { 0 }
+}
+
 fn at_first_chance(mission: Mission, now: Int, lift: Pair) -> Pair? {
   lift.moved_to(try earliest_start(mission.forbidden, now, now + 3 * 3600, lift.coast_seconds()))
 }
