@@ -2,7 +2,7 @@
 import ./craft { Kg }
 import ./flight { Conditions, Flight, Revolution }
 import ./forbidden { earliest_start, is_allowed }
-import ./lift { plan_lift }
+import ./lift { Band, plan_lift }
 import ./mission { Case, Mission }
 import ./schedule { Pair, Schedule }
 
@@ -42,14 +42,25 @@ pub fn forecast(mission: Mission, case: Case, end: Int) -> Forecast {
   claim lifts_when_due(mission, result)
   claim runs_out_when_due(mission, result)
   claim gets_lighter(mission, result.laps)
+  claim stays_under_ceiling(mission, result.laps)
 
-  width_km = mission.band.ceiling_km - mission.band.floor_km
+  // There's only headroom if the average goes over the ceiling with none, and with one step less.
+  claim result.headroom_km == 0.0 or attempt(mission, case, end, 0.0).went_over
+  claim result.headroom_km == 0.0 or any less_km: F64 {
+    identical(result.headroom_km, more_headroom(mission.band, less_km))
+      and attempt(mission, case, end, less_km).went_over
+  }
+
   var headroom_km = 0.0
   loop {
     tried = attempt(mission, case, end, headroom_km)
     if not tried.went_over { return tried.outlook }
-    headroom_km = max(2.0 * headroom_km, max(width_km / 10.0, least_headroom_km))
+    headroom_km = more_headroom(mission.band, headroom_km)
   }
+}
+
+fn more_headroom(band: Band, headroom_km: F64) -> F64 {
+  max(2.0 * headroom_km, max((band.ceiling_km - band.floor_km) / 10.0, least_headroom_km))
 }
 
 // An attempt stops as soon as an average goes over the ceiling after a lift.
@@ -62,6 +73,9 @@ fn attempt(mission: Mission, case: Case, end: Int, headroom_km: F64) -> Attempt 
   claim lifts_when_due(mission, result.outlook)
   claim runs_out_when_due(mission, result.outlook)
   claim gets_lighter(mission, result.outlook.laps)
+  claim stays_under_ceiling(mission, result.outlook.laps)
+  claim result.outlook.case == case and identical(result.outlook.headroom_km, headroom_km)
+  claim if result.went_over { goes_over_next(mission, case, result.outlook) }
   claim if not result.went_over { is_finished(mission, case, end, result.outlook) }
 
   var flight = launch(mission, case)
@@ -82,6 +96,11 @@ fn attempt(mission: Mission, case: Case, end: Int, headroom_km: F64) -> Attempt 
     invariant flight.mass_kg
       == mission.craft.dry_mass_kg + mission.craft.fuel_kg - outlook.laps.sum(done => used_kg(done))
     invariant gets_lighter(mission, outlook.laps)
+    invariant if flight.now < end and outlook.schedule.pairs.is_empty() {
+      every lap in outlook.laps { lap.pair is none }
+    }
+
+    invariant stays_under_ceiling(mission, outlook.laps)
 
     revolution = flight.fly_revolution() catch reentered {
       if reentered.at < end { outlook.reentry = reentered.at }

@@ -152,6 +152,25 @@ spec fn used_kg(lap: Lap) -> Kg {
   if lap.pair is some(pair) { cost_kg(pair) } else { 0 }
 }
 
+// Once the orbit has been lifted, no later average is over the ceiling, even after a shortage.
+pub spec fn stays_under_ceiling(mission: Mission, laps: [Lap]) -> Bool {
+  every at, lap in laps {
+    if lap.revolution.average_km > mission.band.ceiling_km {
+      every earlier in 0..at { laps[earlier].pair is none }
+    } else {
+      true
+    }
+  }
+}
+
+// The orbit has been lifted, and the revolution after the last lap is over the ceiling.
+spec fn goes_over_next(mission: Mission, case: Case, outlook: Forecast) -> Bool {
+  flight = left_off(mission, case, outlook.laps, outlook.laps.size)
+  outlook.schedule.pairs.size > 0
+    and after_revolution(flight) is some((revolution, _))
+    and revolution.average_km > mission.band.ceiling_km
+}
+
 fn at_first_chance(mission: Mission, now: Int, lift: Pair) -> Pair? {
   lift.moved_to(try earliest_start(mission.forbidden, now, now + 3 * 3600, lift.coast_seconds()))
 }
