@@ -1,5 +1,6 @@
 import ./forbidden { Period }
 import ./mission { Mission, parse }
+import ./orbit { Elements }
 import ./samples { changed, oval_mission, short_mission }
 
 const day = 24 * 3600
@@ -152,4 +153,60 @@ test "a drift that takes months to reach the ceiling makes the lift smaller, and
   expect long.averages is some(averages) and 1244.0 < averages.highest_km <= 1244.2
   expect long.schedule.pairs.size == 1
   expect long.schedule.pairs[0].first.at == brief.schedule.pairs[0].first.at
+}
+
+test "headroom begins at a tenth of the band or 10 m, and then doubles" {
+  wide = Band { floor_km: 400.0, ceiling_km: 420.0 }
+  expect more_headroom(wide, 0.0) == 2.0 and more_headroom(wide, 2.0) == 4.0
+  expect more_headroom(Band { ..wide, ceiling_km: 400.02 }, 0.0) == 0.01
+}
+
+type Perigee = Int where 350 <= it <= 1000
+type Ovality = Int where 0 <= it <= 1000
+type Degrees = Int where 0 <= it <= 180
+type Millimeters = Int where 1 <= it <= 1000
+type Scale = Int where 0 <= it <= 3
+
+// Flies the listed pairs again, so it needn't trust the forecast's own averages.
+test "a band from 1 mm to 1 km wide is held from below, and never overshot" (
+  perigee: Perigee,
+  ovality: Ovality,
+  inclination: Degrees,
+  half_argument: Degrees,
+  width: Millimeters,
+  scale: Scale,
+  case: Case,
+) {
+  var plan = parse(oval_mission(0.0, 1000.0, 1001.0))
+  plan.orbit = Elements {
+    perigee_km: F64(perigee),
+    apogee_km: F64(perigee + ovality),
+    inclination_deg: F64(inclination),
+    argument_of_perigee_deg: F64(2 * half_argument),
+  }
+
+  (first, _) = after_revolution(launch(plan, case)) else panic("it's high enough to go round")
+  floor_km = first.average_km + 0.005
+  ceiling_km = floor_km + F64(width * Int(10).pow(scale)) / 1e6
+  plan.band = Band { floor_km, ceiling_km }
+  end = plan.start + 20 * day
+  outlook = forecast(plan, case, end + day)
+  pairs = outlook.schedule.pairs
+
+  var flight = launch(plan, case), flown = 0
+  while flight.now < end {
+    revolution = flight.fly_revolution() catch _ { break }
+    average_km = revolution.average_km
+    expect flown == 0 or average_km <= ceiling_km
+    if pairs.get(flown) is some(pair) and pair.first.at == flight.now {
+      expect average_km < floor_km
+      flight.fly_pair(pair)
+      flown += 1
+    } else if average_km < floor_km - 0.1 {
+      // Three weeks of drift never call for so much headroom, so only a shortage excuses this.
+      expect outlook.shortage is some(shortage) and shortage.at <= flight.now
+    }
+  }
+
+  expect pairs[flown..].all(pair => pair.first.at > end)
 }

@@ -44,6 +44,15 @@ test "an average that's exactly on the floor needs no lift" {
   expect plan_lift(revolution, band, probe, 1000, 0) is none
 }
 
+test "headroom lowers a lift's aim, and beyond half the band's width puts the lift off" {
+  revolution = circling_at(400.0)
+  band = Band { floor_km: 401.0, ceiling_km: 411.0 }
+  expect [0.0, 5.0, 5.5, 7.0].map(km => band.trigger_km(km)) == [401.0, 401.0, 400.5, 399.0]
+  expect plan_lift(revolution, band, probe, 1000, 0, 7.0) is none
+  expect plan_lift(revolution, band, probe, 1000, 0, 5.5)
+    == plan_lift(revolution, Band { ..band, ceiling_km: 405.5 }, probe, 1000, 0)
+}
+
 type Perigee = Int where 150 <= it <= 2000
 type Degrees = Int where 0 <= it <= 180
 type Rise = Int where 1 <= it <= 1850
