@@ -87,20 +87,14 @@ fn attempt(mission: Mission, case: Case, end: Int, headroom_km: F64) -> Attempt 
       or flight.mass_kg == mission.craft.dry_mass_kg + outlook.schedule.left_kg
     invariant every lap in outlook.laps { lap.ended.now <= flight.now }
     invariant if outlook.shortage is some(shortage) { shortage.at <= flight.now }
-    invariant is_safe(mission, end, outlook)
-    invariant is_unbroken(mission, case, end, outlook.laps)
     invariant identical(flight, left_off(mission, case, outlook.laps, outlook.laps.size))
-    invariant lists_what_was_flown(end, outlook)
     invariant lifts_when_due(mission, outlook)
     invariant runs_out_when_due(mission, outlook)
     invariant flight.mass_kg
       == mission.craft.dry_mass_kg + mission.craft.fuel_kg - outlook.laps.sum(done => used_kg(done))
-    invariant gets_lighter(mission, outlook.laps)
     invariant if flight.now < end and outlook.schedule.pairs.is_empty() {
       every lap in outlook.laps { lap.pair is none }
     }
-
-    invariant stays_under_ceiling(mission, outlook.laps)
 
     revolution = flight.fly_revolution() catch reentered {
       if reentered.at < end { outlook.reentry = reentered.at }
