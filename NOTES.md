@@ -24,11 +24,15 @@
 4. No burn falls in a forbidden period.
 5. The fuel that's left is what was loaded, less what the listed burns used.
 6. Only air brings the orbit down. The arithmetic doesn't, however long the forecast.
-7. A lift never takes the average altitude over the top of the band.
+7. A lift never takes the average altitude over the top of the band, at once or by a later drift.
+8. A sunken orbit gets its lift at the first second that's allowed, but for the exceptions below.
+9. The fuel runs out at the first lift that it can't pay for, and no burn comes after that.
+10. A burn's fuel is worked from the mass that the craft has by then.
 
 ## Other rules
 - A revolution runs for one swing of the altitude, from wherever the craft is. Averaging starts
-  afresh after a pair's second burn, so no average includes a burn.
+  afresh after a pair's second burn, so no average includes a burn. None is taken during a pair's
+  wait either, so the orbit can sink for up to three hours more than the lowest average shows.
 - The orbit dips just under the floor before each lift, since that's what triggers it.
 - If an average would pass the ceiling at any time after a lift, that case is planned again from the
   start, with headroom under the ceiling. That's a tenth of the band's width or 10 m, whichever is
