@@ -22,6 +22,17 @@ test "density goes on falling above the table, and stops rising below it" {
   expect has_density(air, 50.0, 1e-6)
 }
 
+// This air halves every 50 km. To two digits, its last kilometer shows no fall, or a steep one.
+test "the rounding of the top rows doesn't decide the air above the table" {
+  air = air_of([
+    (400.0, 4.8e-12),
+    (450.0, 2.4e-12),
+    (499.0, each(1.2e-12, 1.3e-12)),
+    (500.0, 1.2e-12),
+  ])
+  expect has_density(air, 600.0, 3e-13)
+}
+
 fn refusal(rows: [(Height, Density)]) -> Text? {
   _ = air_of(rows) catch e { return "{e}" }
   none
