@@ -33,6 +33,30 @@ test "the rounding of the top rows doesn't decide the air above the table" {
   expect has_density(air, 600.0, 3e-13)
 }
 
+type ScaleHeight = Int where 20 <= it <= 250
+type Top = Int where 300 <= it <= 1000
+type Spacing = Int where 1 <= it <= 100
+type Places = Int where 1 <= it <= 4
+
+test "above a rounded table, the air thins about as fast as the real air does" (
+  scale_km: ScaleHeight,
+  top_km: Top,
+  spacing_km: Spacing,
+  places: Places,
+) {
+  var rows = List<Row>()
+  for step in 0..=top_km / spacing_km {
+    height_km = F64(top_km - step * spacing_km)
+    exact = 1e-9 * (-height_km / F64(scale_km)).exp()
+    last_digit = F64(10).pow(exact.log10().floor() - F64(places))
+    rows.push(Row { height_km, kg_per_m3: (exact / last_digit).round() * last_digit })
+  }
+
+  // The real air falls by a factor of e in one scale height. Two digits can be out by 5%.
+  air = Air.new(rows)
+  expect (air.density(F64(top_km)) / air.density(F64(top_km + scale_km))).ln().is_near(1.0, 0.15)
+}
+
 fn refusal(rows: [(Height, Density)]) -> Text? {
   _ = air_of(rows) catch e { return "{e}" }
   none
