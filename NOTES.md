@@ -49,8 +49,9 @@
 - A burn's fuel is rounded up to the milligram.
 - An orbit above the band is left to sink into it.
 - The air's rows may come in any order, but no height may repeat, and density may not rise with
-  height. It falls exponentially between rows, and goes on falling above the table as it did between
-  the last two.
+  height. It falls exponentially between rows, and goes on falling above the table as it did over its
+  last halving: from the highest row that's at least twice as dense as the top one, or else from the
+  lowest.
 - The perigee and the band must be above the reentry altitude. A member that the mission file
   doesn't have is an error, so that a misspelled one can't go unnoticed.
 - No forecast goes past the start of 9999-12-31.

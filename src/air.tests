@@ -48,8 +48,9 @@ test "above a rounded table, the air thins about as fast as the real air does" (
   for step in 0..=top_km / spacing_km {
     height_km = F64(top_km - step * spacing_km)
     exact = 1e-9 * (-height_km / F64(scale_km)).exp()
-    last_digit = F64(10).pow(exact.log10().floor() - F64(places))
-    rows.push(Row { height_km, kg_per_m3: (exact / last_digit).round() * last_digit })
+    exponent = exact.log10().floor() - F64(places)
+    written = "{(exact / F64(10).pow(exponent)).round()}e{exponent}"
+    rows.push(Row { height_km, kg_per_m3: written.to_float() else panic("it's a number") })
   }
 
   // The real air falls by a factor of e in one scale height. Two digits can be out by 5%.

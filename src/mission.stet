@@ -54,7 +54,7 @@ pub fn parse(source: [u8]) -> Mission {
     fail Invalid { why: "the perigee and the band must be above {file.reentry_km} km (reentry_km)" }
   }
 
-  // Nearly all of the drag is felt between these, and a guess at it could be out many times over.
+  // The thickest air is met between these, and a guess at it could be out many times over.
   (lowest, highest) = (file.reentry_km, max(file.orbit.perigee_km, file.band.ceiling_km))
   if table.bottom_km() > lowest or table.top_km() < highest {
     fail Invalid { why: "the air table must reach from {lowest} km (reentry_km) to {highest} km" }
