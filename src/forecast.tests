@@ -210,3 +210,20 @@ test "a band from 1 mm to 1 km wide is held from below, and never overshot" (
 
   expect pairs[flown..].all(pair => pair.first.at > end)
 }
+
+// In this air, a revolution takes nearly the whole band's width off the orbit.
+test "a low band that's a kilometer wide is held against the drag" {
+  source = changed(`295, "apogee_km": 305`, `279, "apogee_km": 279`)
+    .replace(`"floor_km": 290, "ceiling_km": 310`, `"floor_km": 280, "ceiling_km": 281`)
+  outlook = whole_life(source, :dense)
+  averages = outlook.averages else panic("it went round")
+  expect outlook.schedule.pairs.size > 5
+  expect 280.0 <= averages.highest_km <= 281.0
+}
+
+test "a craft that its engine could hold up doesn't come down with fuel to spare" {
+  source = changed(`295, "apogee_km": 305`, `195, "apogee_km": 195`)
+    .replace(`"floor_km": 290, "ceiling_km": 310`, `"floor_km": 190, "ceiling_km": 195`)
+    .replace(`"fuel_kg": 2`, `"fuel_kg": 20`)
+  expect whole_life(source, :dense).schedule.usable_kg() < 2
+}
