@@ -227,3 +227,40 @@ test "a craft that its engine could hold up doesn't come down with fuel to spare
     .replace(`"fuel_kg": 2`, `"fuel_kg": 20`)
   expect whole_life(source, :dense).schedule.usable_kg() < 2
 }
+
+type LowPerigee = Int where 230 <= it <= 400
+type Meters = Int where 10 <= it <= 5000
+type Minutes = Int where 0 <= it <= 360
+
+test "while there's fuel, every pair puts the average back in the band" (
+  perigee: LowPerigee,
+  ovality: Ovality,
+  inclination: Degrees,
+  half_anomaly: Degrees,
+  width: Meters,
+  closed: Minutes,
+  case: Case,
+) {
+  var plan = parse(changed(`"fuel_kg": 2`, `"fuel_kg": 50`))
+  plan.forbidden = [Period { from: plan.start, to: plan.start + 60 * closed }]
+  plan.orbit = Elements {
+    perigee_km: F64(perigee),
+    apogee_km: F64(perigee + ovality),
+    inclination_deg: F64(inclination),
+    true_anomaly_deg: F64(2 * half_anomaly),
+  }
+
+  var flight = launch(plan, case)
+  floor_km = flight.fly_revolution().average_km + 0.1
+  ceiling_km = floor_km + F64(width) / 1000.0
+  pairs = forecast(
+    Mission { ..plan, band: Band { floor_km, ceiling_km } },
+    case,
+    plan.start + 2 * day,
+  ).schedule.pairs
+  expect not pairs.is_empty()
+  for pair in pairs {
+    flight.fly_pair(pair)
+    expect floor_km <= flight.fly_revolution().average_km <= ceiling_km
+  }
+}
