@@ -33,7 +33,11 @@
 - A revolution runs for one swing of the altitude, from wherever the craft is. Averaging starts
   afresh after a pair's second burn, so no average includes a burn. None is taken during a pair's
   wait either, so the orbit can sink for up to three hours more than the lowest average shows.
-- The orbit dips just under the floor before each lift, since that's what triggers it.
+- The orbit dips under the floor before each lift, since that's what triggers it. With nothing
+  forbidden, the dip is up to what one revolution loses, which in thick air is kilometers.
+- The search for a larger pair first adds what the usual one lacks to reach the middle of the band. It
+  adds at most twice that, and makes up to 30 tries, halving its range each time. If none reaches the
+  band, the usual pair is flown, and in very thick air the craft can reenter with fuel aboard.
 - If an average would pass the ceiling at any time after a lift, that case is planned again from the
   start, with headroom under the ceiling. That's a tenth of the band's width or 10 m, whichever is
   more, doubled until it's enough. Headroom beyond half the width also puts lifts off until the

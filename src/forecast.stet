@@ -14,6 +14,9 @@ const longest_wait_seconds = 3 * 3600
 
 const least_headroom_km = 0.01  // the finest altitude that the report shows
 
+// How many times the search for a larger lift halves its range. That takes 1,000 km down to 1 mm.
+const most_halvings = 30
+
 // The first pair that the fuel above the reserve couldn't pay for.
 pub data Shortage { at: Int, needed_kg: Kg }
 
@@ -122,7 +125,7 @@ fn Forecast.tend(
   revolution: Revolution,
   edit flight: Flight,
 ) -> Pair? {
-  // The orbit only sinks further after a shortage, so no later pair would be any cheaper.
+  // A shortage ends the upkeep for good.
   if @shortage is not none { return none }
 
   @averages = widened(@averages, revolution.average_km)
@@ -133,10 +136,70 @@ fn Forecast.tend(
     return none
   }
 
-  latest = now + longest_wait_seconds
-  pair = lift.moved_to(try earliest_start(mission.forbidden, now, latest, lift.coast_seconds()))
+  usual = try when_allowed(mission, lift)
+  pair = @larger_pair(mission, revolution, flight, usual) else usual
   flight = try after_pair(flight, pair)
   pair
+}
+
+// The air goes on pulling the orbit down while a pair waits and is flown. If that would leave the
+// next average too low after the usual pair, returns a larger one that puts it in the band. Returns
+// none if there's no need, or if none is found that can be paid for and flown.
+//
+// A higher orbit meets less air, so the right size is only known by flying.
+fn Forecast.larger_pair(
+  self,
+  mission: Mission,
+  revolution: Revolution,
+  flight: Flight,
+  usual: Pair,
+) -> Pair? {
+  proved require flight.now <= usual.first.at
+  claim if result is some(pair) {
+    @schedule.can_afford(pair)
+      and may_replace(mission, @headroom_km, revolution, flight, usual, pair)
+  }
+
+  band = mission.band
+  (low_km, high_km) = (band.trigger_km(@headroom_km), band.ceiling_km - @headroom_km)
+  usual_km = try average_after(flight, usual)
+  if not (usual_km < low_km) { return none }
+
+  // The first try adds just what the usual pair lacks to reach the middle of the band.
+  var too_little_km = 0.0, too_much_km = low_km + high_km - 2.0 * usual_km
+  for _ in 0..most_halvings {
+    extra_km = (too_little_km + too_much_km) / 2.0
+    lift = plan_lift(
+      revolution, band, mission.craft, flight.mass_kg, flight.now, @headroom_km, extra_km,
+    ) else panic("a lift is due")
+    if when_allowed(mission, lift) is some(pair)
+        and @schedule.can_afford(pair)
+        and average_after(flight, pair) is some(km)
+        and km <= high_km {
+      if km >= low_km { return pair }
+      too_little_km = extra_km
+    } else {
+      too_much_km = extra_km
+    }
+  }
+
+  none
+}
+
+// Puts a lift off until neither burn is forbidden. Returns none if that's too long a wait.
+fn when_allowed(mission: Mission, lift: Pair) -> Pair? {
+  (soonest, latest) = (lift.first.at, lift.first.at + longest_wait_seconds)
+  lift.moved_to(try earliest_start(mission.forbidden, soonest, latest, lift.coast_seconds()))
+}
+
+// Returns the average of the revolution after the pair, or none if the pair can't be flown. A craft
+// that comes down in that revolution counts as being at the reentry altitude.
+fn average_after(flight: Flight, pair: Pair) -> F64? {
+  proved require flight.now <= pair.first.at
+
+  var trial = try after_pair(flight, pair)
+  revolution = trial.fly_revolution() catch _ { return flight.conditions.reentry_km }
+  revolution.average_km
 }
 
 // Tries the pair on a copy of the flight. Returns none if the craft would reenter before the second

@@ -228,6 +228,17 @@ test "a craft that its engine could hold up doesn't come down with fuel to spare
   expect whole_life(source, :dense).schedule.usable_kg() < 2
 }
 
+test "the usual lift is flown if the fuel won't pay for one that reaches the band" {
+  source = changed(`295, "apogee_km": 305`, `260, "apogee_km": 260`)
+    .replace(`"floor_km": 290`, `"floor_km": 309`)
+    .replace(`"fuel_kg": 2`, `"fuel_kg": 3`)
+  expect whole_life(source).schedule.pairs[0].fuel_kg() > 1.4
+
+  short = whole_life(source.replace(`"reserve_kg": 0.5`, `"reserve_kg": 1.7`))
+  expect short.schedule.pairs.size == 1
+  expect short.averages is some(averages) and 300.0 < averages.highest_km < 309.0
+}
+
 type LowPerigee = Int where 230 <= it <= 400
 type Meters = Int where 10 <= it <= 5000
 type Minutes = Int where 0 <= it <= 360

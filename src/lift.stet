@@ -25,7 +25,8 @@ pub fn Band.trigger_km(self, headroom_km: F64) -> F64 {
 const reach = 0.9
 const standard_gravity = 9.80665  // m/s²
 
-// Returns the Hohmann transfer that this revolution calls for, if any, beginning at `start`.
+// Returns the Hohmann transfer that this revolution calls for, if any, beginning at `start`. It
+// aims `extra_km` higher than usual, to make up for what the air will take.
 //
 // Two nearly equal burns, half an orbit apart, leave the orbit's shape as it was. So the pair can
 // begin at any point of the orbit.
@@ -36,6 +37,7 @@ pub fn plan_lift(
   mass_kg: Kg,
   start: Int,
   headroom_km: F64 = 0.0,
+  extra_km: F64 = 0.0,
 ) -> Pair? {
   claim (result is not none) == (revolution.average_km < band.trigger_km(headroom_km))
   claim if result is some(pair) {
@@ -53,7 +55,7 @@ pub fn plan_lift(
   if not (average_km < band.trigger_km(headroom_km)) { return none }
 
   from = earth.radius_km + average_km
-  to = from + reach * (band.ceiling_km - headroom_km - average_km)
+  to = from + reach * (band.ceiling_km - headroom_km - average_km) + extra_km
   transfer = (from + to) / 2.0
   half_period = pi * (transfer.powi(3) / earth.gravity_parameter).sqrt()
   coast_seconds = half_period.round().to_int(1, 86_400) else panic("a low orbit takes a few hours")

@@ -30,24 +30,55 @@ pub fn plan(draft: Draft, closures: [Closure], density_factor: F64) -> Outcome {
     outcome.averages.push(revolution.average_km)
     if revolution.average_km >= F64(draft.floor_km) { continue }
 
-    var pair = hohmann(draft, revolution.average_km, outcome.left_kg, flight.now)
-    needed_kg = pair.first.fuel_kg + pair.second.fuel_kg
+    lift = Lift { average_km: revolution.average_km, left_kg: outcome.left_kg }
+    needed_kg = cost_kg(hohmann(draft, lift, flight.now))
     if outcome.left_kg - needed_kg < draft.reserve_kg() {
       outcome.shortage = (flight.now, needed_kg)
       continue
     }
 
-    coast = pair.second.at - pair.first.at
-    start = first_chance(closures, flight.now, coast) else continue
-    pair = hohmann(draft, revolution.average_km, outcome.left_kg, start)
-    var trial = copy flight
-    trial.fly_pair(pair) catch _ { continue }
+    pair = chosen_pair(draft, closures, flight, lift) else continue
     if pair.second.at >= end { return outcome }
 
-    flight = copy trial
-    outcome.left_kg -= needed_kg
+    flight.fly_pair(pair)
+    outcome.left_kg -= cost_kg(pair)
     outcome.pairs.push(pair)
   }
+}
+
+data Lift { average_km: F64, left_kg: Kg, extra_km: F64 = 0.0 }
+
+fn cost_kg(pair: Pair) -> Kg { pair.first.fuel_kg + pair.second.fuel_kg }
+
+fn chosen_pair(draft: Draft, closures: [Closure], flight: Flight, lift: Lift) -> Pair? {
+  (floor_km, ceiling_km) = (F64(draft.floor_km), F64(draft.ceiling_km()))
+  (usual, usual_km) = try tried(draft, closures, flight, lift)
+  if usual_km >= floor_km { return usual }
+
+  var extra_km = (floor_km + ceiling_km) / 2.0 - usual_km
+  var step_km = extra_km
+  for _ in 0..30 {
+    step_km /= 2.0
+    match tried(draft, closures, flight, Lift { ..lift, extra_km }) {
+      some((_, km)) if km < floor_km => extra_km += step_km
+      some((pair, km)) if km <= ceiling_km => return pair
+      else => extra_km -= step_km
+    }
+  }
+
+  usual
+}
+
+// Returns the pair and the average after it, if it can be paid for and flown.
+fn tried(draft: Draft, closures: [Closure], flight: Flight, lift: Lift) -> (Pair, F64)? {
+  coast = hohmann(draft, lift, 0).second.at
+  pair = hohmann(draft, lift, try first_chance(closures, flight.now, coast))
+  if lift.left_kg - cost_kg(pair) < draft.reserve_kg() { return none }
+
+  var trial = copy flight
+  trial.fly_pair(pair) catch _ { return none }
+  next = trial.fly_revolution() catch _ { return (pair, 130.0) }
+  (pair, next.average_km)
 }
 
 fn launch(draft: Draft, air: Air, density_factor: F64) -> Flight {
@@ -82,10 +113,11 @@ fn is_free(closures: [Closure], second: Int) -> Bool {
 }
 
 // Hohmann's closed forms, where the program takes differences of vis-viva speeds.
-fn hohmann(draft: Draft, average_km: F64, left_kg: Kg, at: Int) -> Pair {
+fn hohmann(draft: Draft, lift: Lift, at: Int) -> Pair {
+  Lift { average_km, left_kg, extra_km } = lift
   mu = 3.986004418e14
   low = 6_378_137.0 + 1000.0 * average_km
-  high = low + 900.0 * (F64(draft.ceiling_km()) - average_km)
+  high = low + 900.0 * (F64(draft.ceiling_km()) - average_km) + 1000.0 * extra_km
   leaving = (mu / low).sqrt() * ((2.0 * high / (low + high)).sqrt() - 1.0)
   arriving = (mu / high).sqrt() * (1.0 - (2.0 * low / (low + high)).sqrt())
   coast = (pi * ((low + high).powi(3) / (8.0 * mu)).sqrt()).round().to_int() else panic("finite")

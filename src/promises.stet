@@ -88,7 +88,7 @@ pub spec fn lifts_when_due(mission: Mission, outlook: Forecast) -> Bool {
     if has_fuel(outlook, lap) and is_due(mission, outlook.headroom_km, lap) {
       lift_for(mission, outlook.headroom_km, lap) is some(lift)
         and cost_kg(lift) <= spare_kg(mission, lap)
-        and takes_first_chance(mission, lap, lift)
+        and takes_first_chance(mission, outlook.headroom_km, lap, lift)
     } else {
       lap.pair is none
     }
@@ -131,13 +131,45 @@ spec fn spare_kg(mission: Mission, lap: Lap) -> Kg {
 
 // There are two excuses for no pair: every start in the next three hours is forbidden, or the craft
 // would reenter before the second burn.
-spec fn takes_first_chance(mission: Mission, lap: Lap, lift: Pair) -> Bool {
+spec fn takes_first_chance(mission: Mission, headroom_km: F64, lap: Lap, lift: Pair) -> Bool {
   pair = at_first_chance(mission, lap.ended.now, lift) else return lap.pair is none
   if after_pair(lap.ended, pair) is none {
     lap.pair is none
   } else {
     identical(lap.pair, some(pair))
+      or (lap.pair is some(flown)
+        and may_replace(mission, headroom_km, lap.revolution, lap.ended, pair, flown))
   }
+}
+
+// The usual pair only gives way if it would leave the orbit too low, and only to a lift that starts
+// at its own first chance and puts the next average in the band.
+pub spec fn may_replace(
+  mission: Mission,
+  headroom_km: F64,
+  revolution: Revolution,
+  flight: Flight,
+  usual: Pair,
+  flown: Pair,
+) -> Bool {
+  band = mission.band
+  low_km = band.trigger_km(headroom_km)
+  is_needed = landing_km(flight, usual) is some(km) and km < low_km
+  is_enough =
+    landing_km(flight, flown) is some(km) and low_km <= km <= band.ceiling_km - headroom_km
+  is_needed and is_enough and any extra_km: F64 {
+    plan_lift(revolution, band, mission.craft, flight.mass_kg, flight.now, headroom_km, extra_km)
+        is some(lift)
+      and identical(at_first_chance(mission, flight.now, lift), some(flown))
+  }
+}
+
+// The next average after a pair, or the reentry altitude if the craft comes down first.
+spec fn landing_km(flight: Flight, pair: Pair) -> F64? {
+  if pair.first.at < flight.now { return none }
+  lifted = try after_pair(flight, pair)
+  (revolution, _) = after_revolution(lifted) else return flight.conditions.reentry_km
+  revolution.average_km
 }
 
 // The mass that's flown, and that each lift is worked from, is what the earlier burns left.
