@@ -10,8 +10,13 @@
   with fuel aboard.
 - **Which edge gives way when the average drifts by more than the band allows?** With no burn at
   all, it drifts up and down as the perigee turns: by about 15 m on a round orbit, 200 m on a very
-  oval one, and 16 km over decades on such an orbit near 63.4°. The ceiling is kept, and the floor
-  gives way.
+  oval one, and 16 km over decades on such an orbit near 63.4°. Once the orbit has been lifted, the
+  ceiling is kept, and the floor gives way for the whole forecast. That can put the first lift off for
+  years, or for good, while the unlifted orbit drifts over the ceiling anyway.
+- **Should the air table have to reach the apogee?** It only has to reach the perigee and the
+  ceiling. The air above it is a guess, made without warning, that can move the dates by months.
+- **May a lift go over the ceiling to save the craft?** It never does. So where one revolution loses
+  tens of kilometers, the craft can reenter with fuel aboard.
 - **Is "engine efficiency" the specific impulse?** It's taken to be, in seconds. The spec gives no
   thrust, so a burn is an instant. That suits a chemical engine, and not an ion engine.
 - **How thin is thin, and how dense is dense?** Half and twice the table's density, unless the
@@ -37,7 +42,7 @@
   forbidden, the dip is up to what one revolution loses, which in thick air is kilometers.
 - The search for a larger pair first adds what the usual one lacks to reach the middle of the band. It
   adds at most twice that, and makes up to 30 tries, halving its range each time. If none reaches the
-  band, the usual pair is flown, and in very thick air the craft can reenter with fuel aboard.
+  band, the usual pair is flown.
 - If an average would pass the ceiling at any time after a lift, that case is planned again from the
   start, with headroom under the ceiling. That's a tenth of the band's width or 10 m, whichever is
   more, doubled until it's enough. Headroom beyond half the width also puts lifts off until the
