@@ -8,19 +8,8 @@
 - **Should the orbit be lifted early, ahead of a long forbidden period?** The spec lifts it "when it
   sinks", so a lift is only ever put off. The orbit can then sink well below the band, or reenter
   with fuel aboard.
-- **Which edge gives way when the average drifts by more than the band allows?** With no burn at
-  all, it drifts up and down as the perigee turns: by about 15 m on a round orbit, 200 m on a very
-  oval one, and 16 km over decades on such an orbit near 63.4°. Once the orbit has been lifted, the
-  ceiling is kept, and the floor gives way for the whole forecast. That can put the first lift off for
-  years, or for good, while the unlifted orbit drifts over the ceiling anyway.
 - **Should the air table have to reach the apogee?** It only has to reach the perigee and the
   ceiling. The air above it is a guess, made without warning, that can move the dates by months.
-- **May a lift go over the ceiling to save the craft?** It never does. So where one revolution loses
-  tens of kilometers, the craft can reenter with fuel aboard.
-- **Is "engine efficiency" the specific impulse?** It's taken to be, in seconds. The spec gives no
-  thrust, so a burn is an instant. That suits a chemical engine, and not an ion engine.
-- **How thin is thin, and how dense is dense?** Half and twice the table's density, unless the
-  mission says otherwise.
 
 ## Rules that must always hold
 1. Ordinary wobble never triggers a burn. Only a whole revolution's average below the band does.
@@ -29,12 +18,17 @@
 4. No burn falls in a forbidden period.
 5. The fuel that's left is what was loaded, less what the listed burns used.
 6. Only air brings the orbit down. The arithmetic doesn't, however long the forecast.
-7. A lift never takes the average altitude over the top of the band, at once or by a later drift.
+7. A lift never takes the average altitude over the top of the band, at once or by a later drift,
+   even to save the craft. So where one revolution loses tens of kilometers, the craft can reenter
+   with fuel aboard.
 8. A sunken orbit gets its lift at the first second that's allowed, but for the exceptions below.
 9. The fuel runs out at the first lift that it can't pay for, and no burn comes after that.
 10. A burn's fuel is worked from the mass that the craft has by then.
 
 ## Other rules
+- Engine efficiency is the specific impulse, in seconds, and a burn is an instant. That suits a
+  chemical engine, and not an ion engine.
+- Thin and dense air are half and twice the table's density, unless the mission says otherwise.
 - A revolution runs for one swing of the altitude, from wherever the craft is. Averaging starts
   afresh after a pair's second burn, so no average includes a burn. None is taken during a pair's
   wait either, so the orbit can sink for up to three hours more than the lowest average shows.
@@ -43,6 +37,10 @@
 - The search for a larger pair first adds what the usual one lacks to reach the middle of the band. It
   adds at most twice that, and makes up to 30 tries, halving its range each time. If none reaches the
   band, the usual pair is flown.
+- The floor gives way before the ceiling, and headroom holds for a case's whole forecast. With no burn
+  at all, the average drifts up and down as the perigee turns: by about 15 m on a round orbit, 200 m
+  on a very oval one, and 16 km over decades on such an orbit near 63.4°. That can put the first lift
+  off for years, or for good, while the unlifted orbit drifts over the ceiling anyway.
 - If an average would pass the ceiling at any time after a lift, that case is planned again from the
   start, with headroom under the ceiling. That's a tenth of the band's width or 10 m, whichever is
   more, doubled until it's enough. Headroom beyond half the width also puts lifts off until the
