@@ -7,12 +7,77 @@ fn with_tool(scene: fn()) {
   scenarios.run(main, autostart: false, files: [("mission.json", short_mission)], scene)
 }
 
-const short_report: [u8] = embed "../test/golden/short_mission.txt"
+const golden = embed "../test/golden/"
+
+fn printing(file: Str) -> CommandResult {
+  (_, report) = golden.first_where(((name, _)) => name == file) else panic("there's no such file")
+  CommandResult { stdout: report.utf8_lossy() }
+}
 
 test "the report lists each case's burns and a summary, as far as --until" with scenarios {
   with_tool(() => {
-    expect run_command("mission.json --until 2027-03-25")
-      == CommandResult { stdout: short_report.utf8_lossy() }
+    expect run_command("mission.json --until 2027-03-25") == printing("short_mission.txt")
+  })
+}
+
+const imager_file: [u8] = embed "../examples/imager.json"
+
+// Runs the example, with pieces of its text replaced.
+fn run_imager(changes: [(Str, Str)], until: Str) -> CommandResult {
+  var input = imager_file.utf8_lossy()
+  for (from, to) in changes {
+    expect input.count(from) == 1
+    input = input.replace(from, to)
+  }
+
+  run_command("- --until {until}", input: input)
+}
+
+test "a tank that can't pay for a lift to a high ceiling is spent on a smaller one" with scenarios {
+  with_tool(() => {
+    expect run_imager([(`"ceiling_km": 410`, `"ceiling_km": 500`)], "2027-05-26")
+      == printing("high_ceiling.txt")
+  })
+}
+
+test "what the usual pairs leave over buys a last pair" with scenarios {
+  with_tool(() => {
+    expect run_imager([], "2027-07-08") == printing("leftover_fuel.txt")
+  })
+}
+
+test "a lift that grows too dear in a forbidden period doesn't end the upkeep" with scenarios {
+  with_tool(() => {
+    expect run_imager([("04-10", "03-20"), ("04-20", "05-10")], "2027-05-11")
+      == printing("long_closure.txt")
+  })
+}
+
+test "after a last pair, the fuel runs out when the orbit next needs lifting" with scenarios {
+  with_tool(() => {
+    cubesat = run_imager(
+      [
+        (`400, "apogee_km": 410`, `300, "apogee_km": 310`),
+        (`"dry_mass_kg": 150`, `"dry_mass_kg": 4`),
+        (`"fuel_kg": 4`, `"fuel_kg": 0.05`),
+        (`"reserve_kg": 1`, `"reserve_kg": 0.01`),
+        (`"area_m2": 1.5`, `"area_m2": 0.03`),
+        (`"specific_impulse_s": 220`, `"specific_impulse_s": 70`),
+        (`390, "ceiling_km": 410`, `295, "ceiling_km": 320`),
+        (`{"from": "2027-04-10T00:00:00Z", "to": "2027-04-20T00:00:00Z"}`, ""),
+        (`"air": [`, `"air": [{"height_km": 100, "kg_per_m3": 5.297e-7},`),
+        (`3.019e-15}`, `3.019e-15}, {"height_km": 2000, "kg_per_m3": 1e-16}`),
+      ],
+      "2027-12-01",
+    )
+    expect cubesat == printing("cubesat.txt")
+  })
+}
+
+test "fuel that would climb less than 10 m isn't burned" with scenarios {
+  with_tool(() => {
+    expect run_imager([(`"fuel_kg": 4`, `"fuel_kg": 1.0003`)], "2027-04-01")
+      == printing("too_little_fuel.txt")
   })
 }
 
