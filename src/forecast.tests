@@ -1,3 +1,4 @@
+import ./craft { Craft }
 import ./forbidden { Period }
 import ./mission { Mission, parse }
 import ./orbit { Elements }
@@ -274,4 +275,47 @@ test "while there's fuel, every pair puts the average back in the band" (
     flight.fly_pair(pair)
     expect floor_km <= flight.fly_revolution().average_km <= ceiling_km
   }
+}
+
+type Magnitude = Int where 0 <= it <= 4
+type Digits = Int where 0 <= it <= 999
+type Impulse = Int where 40 <= it <= 3000
+type Kilometers = Int where 1 <= it <= 200
+type Hours = Int where 0 <= it <= 72
+
+// The craft is from 1 kg to 10 t, with anything from a milligram to 1% of that above the reserve.
+test "the fuel is never said to run out while it would pay for a climb of 10 m" (
+  size: Magnitude,
+  spare: Digits,
+  scarcity: Magnitude,
+  impulse: Impulse,
+  width: Kilometers,
+  closed: Hours,
+  case: Case,
+) {
+  var plan = parse(short_mission)
+  dry_kg = Int(10).pow(size)
+  plan.craft = Craft {
+    dry_mass_kg: Kg.units(1_000_000 * dry_kg),
+    fuel_kg: 0.1 + Kg.units(10 * dry_kg * spare / Int(10).pow(scarcity)),
+    reserve_kg: 0.1,
+    area_m2: F64(dry_kg) / 50.0,
+    specific_impulse_s: F64(impulse),
+  }
+
+  plan.band = Band { floor_km: 300.0, ceiling_km: 300.0 + F64(width) }
+  plan.forbidden = [Period { from: plan.start, to: plan.start + 3600 * closed }]
+
+  outlook = forecast(plan, case, plan.start + 10 * day)
+  schedule = outlook.schedule
+  expect schedule.left_kg >= 0.1
+  expect schedule.pairs.all(pair => pair.first.at > plan.forbidden[0].to)
+  if outlook.shortage is none { return }
+
+  // A small climb takes half its height times the orbit's angular speed, which is greatest lowest
+  // down. Rounding each burn up adds under 2 mg.
+  lowest_km = (outlook.averages else panic("it went round")).lowest_km
+  delta_v_m_s = 5.0 * (398_600.5 / (6378.0 + lowest_km).powi(3)).sqrt()
+  mass_kg = F64(dry_kg) + F64(schedule.left_kg)
+  expect F64(schedule.usable_kg()) < mass_kg * delta_v_m_s / (9.80665 * F64(impulse)) + 2e-6
 }

@@ -30,14 +30,18 @@ pub fn plan(draft: Draft, closures: [Closure], density_factor: F64) -> Outcome {
     outcome.averages.push(revolution.average_km)
     if revolution.average_km >= F64(draft.floor_km) { continue }
 
-    lift = Lift { average_km: revolution.average_km, left_kg: outcome.left_kg }
-    needed_kg = cost_kg(hohmann(draft, lift, flight.now))
-    if outcome.left_kg - needed_kg < draft.reserve_kg() {
-      outcome.shortage = (flight.now, needed_kg)
-      continue
+    usual_km = 0.9 * (F64(draft.ceiling_km()) - revolution.average_km)
+    usual = Lift { average_km: revolution.average_km, left_kg: outcome.left_kg, climb_km: usual_km }
+    chosen = if can_pay(draft, usual) {
+      chosen_pair(draft, closures, flight, usual)
+    } else if highest_lift(draft, usual) is some(last) {
+      tried(draft, closures, flight, last).map(((pair, _)) => pair)
+    } else {
+      outcome.shortage = (flight.now, cost_kg(hohmann(draft, usual, flight.now)))
+      none
     }
 
-    pair = chosen_pair(draft, closures, flight, lift) else continue
+    pair = chosen else continue
     if pair.second.at >= end { return outcome }
 
     flight.fly_pair(pair)
@@ -46,9 +50,24 @@ pub fn plan(draft: Draft, closures: [Closure], density_factor: F64) -> Outcome {
   }
 }
 
-data Lift { average_km: F64, left_kg: Kg, extra_km: F64 = 0.0 }
+data Lift { average_km: F64, left_kg: Kg, climb_km: F64 }
 
 fn cost_kg(pair: Pair) -> Kg { pair.first.fuel_kg + pair.second.fuel_kg }
+
+fn can_pay(draft: Draft, lift: Lift) -> Bool {
+  lift.left_kg - cost_kg(hohmann(draft, lift, 0)) >= draft.reserve_kg()
+}
+
+// Finds the highest climb that can be paid for, a digit at a time, if it's at least 10 m.
+fn highest_lift(draft: Draft, lift: Lift) -> Lift? {
+  var climb_km = 0.0
+  for place in reverse -12..3 {
+    step_km = F64(10).powi(place)
+    while can_pay(draft, Lift { ..lift, climb_km: climb_km + step_km }) { climb_km += step_km }
+  }
+
+  if climb_km >= 0.01 { Lift { ..lift, climb_km } } else { none }
+}
 
 fn chosen_pair(draft: Draft, closures: [Closure], flight: Flight, lift: Lift) -> Pair? {
   (floor_km, ceiling_km) = (F64(draft.floor_km), F64(draft.ceiling_km()))
@@ -59,7 +78,7 @@ fn chosen_pair(draft: Draft, closures: [Closure], flight: Flight, lift: Lift) ->
   var step_km = extra_km
   for _ in 0..30 {
     step_km /= 2.0
-    match tried(draft, closures, flight, Lift { ..lift, extra_km }) {
+    match tried(draft, closures, flight, Lift { ..lift, climb_km: lift.climb_km + extra_km }) {
       some((_, km)) if km < floor_km => extra_km += step_km
       some((pair, km)) if km <= ceiling_km => return pair
       else => extra_km -= step_km
@@ -71,10 +90,10 @@ fn chosen_pair(draft: Draft, closures: [Closure], flight: Flight, lift: Lift) ->
 
 // Returns the pair and the average after it, if it can be paid for and flown.
 fn tried(draft: Draft, closures: [Closure], flight: Flight, lift: Lift) -> (Pair, F64)? {
+  if not can_pay(draft, lift) { return none }
+
   coast = hohmann(draft, lift, 0).second.at
   pair = hohmann(draft, lift, try first_chance(closures, flight.now, coast))
-  if lift.left_kg - cost_kg(pair) < draft.reserve_kg() { return none }
-
   var trial = copy flight
   trial.fly_pair(pair) catch _ { return none }
   next = trial.fly_revolution() catch _ { return (pair, 130.0) }
@@ -114,10 +133,10 @@ fn is_free(closures: [Closure], second: Int) -> Bool {
 
 // Hohmann's closed forms, where the program takes differences of vis-viva speeds.
 fn hohmann(draft: Draft, lift: Lift, at: Int) -> Pair {
-  Lift { average_km, left_kg, extra_km } = lift
+  Lift { average_km, left_kg, climb_km } = lift
   mu = 3.986004418e14
   low = 6_378_137.0 + 1000.0 * average_km
-  high = low + 900.0 * (F64(draft.ceiling_km()) - average_km) + 1000.0 * extra_km
+  high = low + 1000.0 * climb_km
   leaving = (mu / low).sqrt() * ((2.0 * high / (low + high)).sqrt() - 1.0)
   arriving = (mu / high).sqrt() * (1.0 - (2.0 * low / (low + high)).sqrt())
   coast = (pi * ((low + high).powi(3) / (8.0 * mu)).sqrt()).round().to_int() else panic("finite")
