@@ -1,10 +1,9 @@
 # Notes
 
 ## Open questions about the spec
-- **Should the last of the fuel buy a smaller lift?** The spec says that a pair starts only if
-  there's fuel for both burns. So the first pair that can't be paid for in full ends the upkeep, and
-  that is when "the fuel runs out". What's left over can be a lot if that pair is a large one, as
-  it is in a wide band or after a long forbidden period.
+- **May a last pair change the pairs before it?** They're meant to be planned as if there were no
+  last pair. But if the average would drift over the ceiling after it, rule 7 wins. The case gets
+  headroom, which holds for its whole forecast, so earlier lifts are smaller too.
 - **Should the orbit be lifted early, ahead of a long forbidden period?** The spec lifts it "when it
   sinks", so a lift is only ever put off. The orbit can then sink well below the band, or reenter
   with fuel aboard.
@@ -22,8 +21,12 @@
    even to save the craft. So where one revolution loses tens of kilometers, the craft can reenter
    with fuel aboard.
 8. A sunken orbit gets its lift at the first second that's allowed, but for the exceptions below.
-9. The fuel runs out at the first lift that it can't pay for, and no burn comes after that.
+9. The fuel is never said to have run out while what's above the reserve would pay for a lift that's
+   due, or for 10 m of it. It runs out at the first lift for which it would pay for neither, and no
+   burn comes after that.
 10. A burn's fuel is worked from the mass that the craft has by then.
+11. A last pair is paid for in full without touching the reserve, and neither of its burns is in a
+    forbidden period.
 
 ## Other rules
 - Engine efficiency is the specific impulse, in seconds, and a burn is an instant. That suits a
@@ -48,7 +51,9 @@
 - A forbidden period may lie between the two burns of a pair. Periods may overlap, in any order.
 - A pair waits up to three hours for a forbidden period. After that it's planned again, from a newer
   average.
-- The fuel can run out during a forbidden period, as soon as the lift needed costs too much.
+- A last pair climbs as high as the fuel allows, to within a millimeter. It waits, is planned again and
+  is listed like any other pair, but is never swapped for a larger one.
+- The fuel can run out during a forbidden period, but only if it wouldn't pay for 10 m.
 - A pair isn't started if the craft would reenter before its second burn, and isn't listed if its
   second burn is past the end of the forecast.
 - Burns fall on whole seconds, and the mission's times are rounded down to one. Leap seconds are

@@ -2,7 +2,7 @@
 import ./craft { Kg }
 import ./flight { Conditions, Flight, Revolution }
 import ./forbidden { earliest_start, is_allowed }
-import ./lift { Band, plan_lift }
+import ./lift { Band, plan_last_lift, plan_lift }
 import ./mission { Case, Mission }
 import ./schedule { Pair, Schedule }
 
@@ -17,8 +17,8 @@ const least_headroom_km = 0.01  // the finest altitude that the report shows
 // How many times the search for a larger lift halves its range. That takes 1,000 km down to 1 mm.
 const most_halvings = 30
 
-// The first pair that the fuel above the reserve couldn't pay for.
-pub data Shortage { at: Int, needed_kg: Kg }
+// The first lift for which there's too little fuel even for a last pair.
+pub data Shortage { at: Int, needed_kg: Kg }  // The usual pair needs this much.
 
 pub data Extremes { lowest_km: F64, highest_km: F64 }
 
@@ -129,15 +129,21 @@ fn Forecast.tend(
   if @shortage is not none { return none }
 
   @averages = widened(@averages, revolution.average_km)
-  now = flight.now
-  lift = try plan_lift(revolution, mission.band, mission.craft, flight.mass_kg, now, @headroom_km)
-  if not @schedule.can_afford(lift) {
-    @shortage = Shortage { at: now, needed_kg: lift.fuel_kg() }
-    return none
+  Mission { band, craft, .. } = mission
+  (mass_kg, now, usable_kg) = (flight.mass_kg, flight.now, @schedule.usable_kg())
+  lift = try plan_lift(revolution, band, craft, mass_kg, now, @headroom_km)
+  pair = if @schedule.can_afford(lift) {
+    usual = try when_allowed(mission, lift)
+    @larger_pair(mission, revolution, flight, usual) else usual
+  } else {
+    last = plan_last_lift(revolution, band, craft, mass_kg, now, @headroom_km, usable_kg) else {
+      @shortage = Shortage { at: now, needed_kg: lift.fuel_kg() }
+      return none
+    }
+
+    try when_allowed(mission, last)
   }
 
-  usual = try when_allowed(mission, lift)
-  pair = @larger_pair(mission, revolution, flight, usual) else usual
   flight = try after_pair(flight, pair)
   pair
 }

@@ -39,15 +39,18 @@ test "the band is held until the fuel runs out, and then the craft comes down" {
   outlook = whole_life(short_mission, each(Case.all))
   averages = outlook.averages else panic("it went round")
   shortage = outlook.shortage else panic("the fuel should run out")
-  expect outlook.schedule.pairs.size == 3
-  expect 289.0 < averages.lowest_km < 290.0 and 305.0 < averages.highest_km <= 310.0
-  expect outlook.schedule.pairs[2].second.at < shortage.at < (outlook.reentry else 0)
+  expect outlook.schedule.pairs.size == 4 and outlook.schedule.left_kg == 0.5
+  expect outlook.schedule.pairs.all(pair => 289.0 < pair.average_km < 290.0)
+
+  // In dense air, the last pair is too small to stop the sinking, and one more average is taken.
+  expect 288.9 < averages.lowest_km < 290.0 and 305.0 < averages.highest_km <= 310.0
+  expect outlook.schedule.pairs[3].second.at < shortage.at < (outlook.reentry else 0)
 }
 
 // Drag at the band's middle is ½ ρ v² Cd A / m, where v is 7.73 km/s less 0.30 km/s of tailwind.
 test "the burns make up for what drag takes away" {
   pairs = whole_life(short_mission).schedule.pairs
-  made_up = pairs[1..].sum(pair => pair.first.delta_v_m_s + pair.second.delta_v_m_s)
+  made_up = pairs[1..3].sum(pair => pair.first.delta_v_m_s + pair.second.delta_v_m_s)
   drag = 0.5 * 2.5e-11 * 7430.0 * 7430.0 * 2.2 * 2.0 / 101.3
   expect (made_up / (drag * F64(pairs[2].first.at - pairs[0].first.at))).is_near(1.0, 0.03)
 }
@@ -65,15 +68,27 @@ test "a craft that starts below the band is lifted after its first revolution" {
   expect pairs.size == 1 and 89 * 60 <= pairs[0].first.at - plan.start <= 91 * 60
 }
 
-test "a pair flies with exactly enough fuel, and not with a milligram less" {
+test "the usual pair flies with exactly enough fuel, and a smaller one with a milligram less" {
   first = whole_life(short_mission).schedule.pairs[0]
   reserve_kg = 2 - first.fuel_kg()
   enough = whole_life(changed(`"reserve_kg": 0.5`, `"reserve_kg": ` + "{reserve_kg}"))
   expect enough.schedule.pairs == [first] and enough.schedule.left_kg == reserve_kg
 
   short = whole_life(changed(`"reserve_kg": 0.5`, `"reserve_kg": ` + "{reserve_kg + 0.000001}"))
-  expect short.schedule.pairs.is_empty() and short.schedule.left_kg == 2
-  expect short.shortage == Shortage { at: first.first.at, needed_kg: first.fuel_kg() }
+  [last] = short.schedule.pairs else panic("there should be one pair")
+  expect last.first.at == first.first.at and last.fuel_kg() == first.fuel_kg() - 0.000001
+}
+
+// At 101 kg and 290 km, 10 m takes 5.80 mm/s, which is 135.8 mg for each burn.
+test "a last pair flies with just enough fuel for 10 m, and not with a milligram less" {
+  one_kg = changed(`"fuel_kg": 2`, `"fuel_kg": 1`)
+  usual = whole_life(one_kg.replace(`"reserve_kg": 0.5`, `"reserve_kg": 0`)).schedule.pairs[0]
+  enough = whole_life(one_kg.replace(`"reserve_kg": 0.5`, `"reserve_kg": 0.999728`))
+  expect enough.schedule.pairs.size == 1 and enough.schedule.usable_kg() == 0
+
+  short = whole_life(one_kg.replace(`"reserve_kg": 0.5`, `"reserve_kg": 0.999729`))
+  expect short.schedule.pairs.is_empty() and short.schedule.left_kg == 1
+  expect short.shortage == Shortage { at: usual.first.at, needed_kg: usual.fuel_kg() }
 }
 
 test "a pair that the end cuts in two isn't listed" {
@@ -98,10 +113,11 @@ fn life_with(periods: [Period]) -> Forecast {
 }
 
 test "one forbidden second on either burn puts the pair off by a second" {
-  usual = life_with([]).schedule.pairs[0]
-  at = each(usual.first.at, usual.second.at)
-  expect life_with([Period { from: at, to: at }]).schedule.pairs[0]
-    == usual.moved_to(usual.first.at + 1)
+  index = each(0, 3)  // a usual pair, and the last pair
+  pair = life_with([]).schedule.pairs[index]
+  at = each(pair.first.at, pair.second.at)
+  expect life_with([Period { from: at, to: at }]).schedule.pairs[index]
+    == pair.moved_to(pair.first.at + 1)
 }
 
 test "after a long forbidden period, a larger lift starts at once" {
@@ -154,6 +170,21 @@ test "a drift that takes months to reach the ceiling makes the lift smaller, and
   expect long.averages is some(averages) and 1244.0 < averages.highest_km <= 1244.2
   expect long.schedule.pairs.size == 1
   expect long.schedule.pairs[0].first.at == brief.schedule.pairs[0].first.at
+}
+
+test "a last pair that would drift over the ceiling gives way to headroom, as any pair does" {
+  source = oval_mission(63.43, 1243.5, 1244.2)
+    .replace(`"inclination_deg"`, `"argument_of_perigee_deg": 135, "inclination_deg"`)
+    .replace(`"area_m2": 1.5`, `"area_m2": 0.001`)
+  ample = parse(source)
+  usual = forecast(ample, :thin, ample.start + day).schedule.pairs[0]
+  reserve_kg = 4 - usual.fuel_kg() + 0.0001
+  plan = parse(source.replace(`"reserve_kg": 1`, `"reserve_kg": ` + "{reserve_kg}"))
+  expect forecast(plan, :thin, plan.start + day).schedule.usable_kg() == 0
+
+  long = forecast(plan, :thin, plan.start + 500 * day)
+  expect long.headroom_km > 0.0 and long.schedule.pairs.size == 1 and long.shortage is none
+  expect long.averages is some(averages) and averages.highest_km <= 1244.2
 }
 
 test "headroom begins at a tenth of the band or 10 m, and then doubles" {
@@ -236,7 +267,8 @@ test "the usual lift is flown if the fuel won't pay for one that reaches the ban
   expect whole_life(source).schedule.pairs[0].fuel_kg() > 1.4
 
   short = whole_life(source.replace(`"reserve_kg": 0.5`, `"reserve_kg": 1.7`))
-  expect short.schedule.pairs.size == 1
+  [usual, last] = short.schedule.pairs else panic("there should be two pairs")
+  expect usual.fuel_kg() > 1.2 and usual.fuel_kg() + last.fuel_kg() == 1.3
   expect short.averages is some(averages) and 300.0 < averages.highest_km < 309.0
 }
 

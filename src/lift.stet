@@ -25,11 +25,14 @@ pub fn Band.trigger_km(self, headroom_km: F64) -> F64 {
 const reach = 0.9
 const standard_gravity = 9.80665  // m/s²
 
+const least_climb_km = 0.01  // of a last pair
+
+// The search for a last pair goes nearly as fine as an F64 can. A millimeter would do for the
+// climb, but could leave milligrams unspent.
+const search_width_km = 1e-11
+
 // Returns the Hohmann transfer that this revolution calls for, if any, beginning at `start`. It
 // aims `extra_km` higher than usual, to make up for what the air will take.
-//
-// Two nearly equal burns, half an orbit apart, leave the orbit's shape as it was. So the pair can
-// begin at any point of the orbit.
 pub fn plan_lift(
   revolution: Revolution,
   band: Band,
@@ -51,11 +54,54 @@ pub fn plan_lift(
         == burn(craft, mass_kg - first.fuel_kg, second.at, second.delta_v_m_s).fuel_kg
   }
 
-  average_km = revolution.average_km
-  if not (average_km < band.trigger_km(headroom_km)) { return none }
+  if not (revolution.average_km < band.trigger_km(headroom_km)) { return none }
 
+  hohmann(revolution, craft, mass_kg, start, aim_km(revolution, band, headroom_km, extra_km))
+}
+
+// Returns the transfer that climbs highest on `usable_kg`, which is too little for the usual lift.
+// Returns none if it would climb less than 10 m.
+pub fn plan_last_lift(
+  revolution: Revolution,
+  band: Band,
+  craft: Craft,
+  mass_kg: Kg,
+  start: Int,
+  headroom_km: F64,
+  usable_kg: Kg,
+) -> Pair? {
+  var reached_km = earth.radius_km + revolution.average_km + least_climb_km
+  var best = hohmann(revolution, craft, mass_kg, start, reached_km)
+  if best.fuel_kg() > usable_kg { return none }
+
+  var too_far_km = aim_km(revolution, band, headroom_km, 0.0)
+  while too_far_km - reached_km > search_width_km {
+    middle_km = (reached_km + too_far_km) / 2.0
+    pair = hohmann(revolution, craft, mass_kg, start, middle_km)
+    if pair.fuel_kg() <= usable_kg {
+      reached_km = middle_km
+      best = pair
+    } else {
+      too_far_km = middle_km
+    }
+  }
+
+  best
+}
+
+// Returns how far from the Earth's center a lift aims.
+fn aim_km(revolution: Revolution, band: Band, headroom_km: F64, extra_km: F64) -> F64 {
+  average_km = revolution.average_km
+  earth.radius_km + average_km + reach * (band.ceiling_km - headroom_km - average_km) + extra_km
+}
+
+// Returns the transfer from the revolution's average to a circle `to` km from the Earth's center.
+//
+// Two nearly equal burns, half an orbit apart, leave the orbit's shape as it was. So the pair can
+// begin at any point of the orbit.
+fn hohmann(revolution: Revolution, craft: Craft, mass_kg: Kg, start: Int, to: F64) -> Pair {
+  average_km = revolution.average_km
   from = earth.radius_km + average_km
-  to = from + reach * (band.ceiling_km - headroom_km - average_km) + extra_km
   transfer = (from + to) / 2.0
   half_period = pi * (transfer.powi(3) / earth.gravity_parameter).sqrt()
   coast_seconds = half_period.round().to_int(1, 86_400) else panic("a low orbit takes a few hours")

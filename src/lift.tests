@@ -105,3 +105,49 @@ test "a hopeless engine would need the craft's whole mass, and no more" (milligr
   pair = plan_lift(circling_at(400.0), band, hopeless, mass_kg, 0) else panic("it's too low")
   expect pair.fuel_kg() == mass_kg
 }
+
+type Magnitude = Int where 0 <= it <= 8
+type Impulse = Int where 10 <= it <= 5000
+type Share = Int where 0 <= it <= 999
+
+// Hohmann's closed forms, and the rocket equation with each burn rounded up.
+fn textbook_kg(craft: Craft, mass_kg: Kg, average_km: F64, climb_km: F64) -> Kg {
+  (low, high) = (6378.137 + average_km, 6378.137 + average_km + climb_km)
+  leaving = (398_600.4418 / low).sqrt() * ((2.0 * high / (low + high)).sqrt() - 1.0)
+  arriving = (398_600.4418 / high).sqrt() * (1.0 - (2.0 * low / (low + high)).sqrt())
+  var left_kg = mass_kg
+  for km_per_s in [leaving, arriving] {
+    share = 1.0 - (-km_per_s / (0.00980665 * craft.specific_impulse_s)).exp()
+    left_kg -= Kg.from_float(F64(left_kg) * share, :up) else panic("it's a share of the mass")
+  }
+
+  mass_kg - left_kg
+}
+
+test "a last pair is paid for, and one that's a millimeter higher wouldn't be" (
+  height_km: Perigee,
+  rise_km: Rise,
+  size: Magnitude,
+  impulse: Impulse,
+  thousandths: Share,
+) {
+  revolution = circling_at(F64(height_km - 1))
+  average_km = revolution.average_km
+  band = Band { floor_km: F64(height_km) - 0.5, ceiling_km: F64(min(height_km + rise_km, 2000)) }
+  craft = Craft { ..probe, specific_impulse_s: F64(impulse) }
+  mass_kg = Kg.units(1_000_000 * Int(10).pow(size))
+  usual = plan_lift(revolution, band, craft, mass_kg, 7) else panic("it's too low")
+  usable_kg = Kg.units(usual.fuel_kg().units * thousandths / 1000)
+  last = plan_last_lift(revolution, band, craft, mass_kg, 7, 0.0, usable_kg) else {
+    expect textbook_kg(craft, mass_kg, average_km, 0.010001) > usable_kg
+    return
+  }
+
+  // The first burn says how high the transfer goes.
+  low = 6378.137 + average_km
+  boost = (1.0 + last.first.delta_v_m_s / (1000.0 * (398_600.4418 / low).sqrt())).powi(2)
+  climb_km = low * boost / (2.0 - boost) - low
+  expect last.first.at == 7 and last.fuel_kg() <= usable_kg and climb_km > 0.009999
+  expect textbook_kg(craft, mass_kg, average_km, climb_km - 1e-6) <= last.fuel_kg()
+  expect textbook_kg(craft, mass_kg, average_km, climb_km + 1e-6) > usable_kg
+}

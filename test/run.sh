@@ -20,7 +20,7 @@ expect_text() {
 
 example="$(dirname "$0")/../examples/imager.json"
 expect_exit 0 "$PROGRAM" "$example"
-expect_text out 'normal      4        1.009261  2027-11-15     2028-03-20'
+expect_text out 'normal      5        1.000000  2027-11-15     2028-03-20'
 
 expect_exit 2 "$PROGRAM" missing
 expect_text err 'no such file or folder'

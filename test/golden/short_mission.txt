@@ -16,8 +16,10 @@ Pair  Time                  Average (km)  Delta-v (m/s)  Fuel used (kg)  Fuel le
    2  2027-03-07T04:37:30Z                        5.289        0.247894        1.004468
    3  2027-03-11T04:10:30Z        289.92          5.229        0.244526        0.759942
    3  2027-03-11T04:55:45Z                        5.226        0.243769        0.516173
+   4  2027-03-15T04:28:45Z        289.85          0.174        0.008087        0.508086
+   4  2027-03-15T05:13:55Z                        0.174        0.008086        0.500000
 While the fuel lasts, the average altitude is 289.68 to 307.52 km.
-The fuel runs out at 2027-03-15T04:28:45Z: a pair needs 0.487628 kg, and there's 0.016173 kg above the reserve.
+The fuel runs out at 2027-03-15T06:44:55Z: a pair needs 0.485823 kg, and there's 0.000000 kg above the reserve.
 
 In dense air (the table's density x 2)
 Pair  Time                  Average (km)  Delta-v (m/s)  Fuel used (kg)  Fuel left (kg)
@@ -27,10 +29,12 @@ Pair  Time                  Average (km)  Delta-v (m/s)  Fuel used (kg)  Fuel le
    2  2027-03-04T03:49:30Z                        5.373        0.251824        0.992254
    3  2027-03-06T02:50:30Z        289.92          5.229        0.244492        0.747762
    3  2027-03-06T03:35:45Z                        5.226        0.243736        0.504026
-While the fuel lasts, the average altitude is 289.36 to 307.08 km.
-The fuel runs out at 2027-03-08T02:36:45Z: a pair needs 0.486158 kg, and there's 0.004026 kg above the reserve.
+   4  2027-03-08T02:36:45Z        289.91          0.043        0.002013        0.502013
+   4  2027-03-08T03:21:54Z                        0.043        0.002013        0.500000
+While the fuel lasts, the average altitude is 288.99 to 307.08 km.
+The fuel runs out at 2027-03-08T04:52:54Z: a pair needs 0.508281 kg, and there's 0.000000 kg above the reserve.
 
 Air     Pairs  Fuel left (kg)  Fuel runs out          Reentry
 thin        3        0.528116  not before 2027-03-25  not before 2027-03-25
-normal      3        0.516173  2027-03-15             2027-03-22
-dense       3        0.504026  2027-03-08             2027-03-11
+normal      4        0.500000  2027-03-15             2027-03-22
+dense       4        0.500000  2027-03-08             2027-03-11
