@@ -2,7 +2,7 @@
 import ./craft { Kg }
 import ./flight { Conditions, Flight, Revolution }
 import ./forbidden { earliest_start, is_allowed }
-import ./lift { Band, plan_last_lift, plan_lift }
+import ./lift { Band, is_highest, pays_for_10_m, plan_last_lift, plan_lift }
 import ./mission { Case, Mission }
 import ./schedule { Pair, Schedule }
 

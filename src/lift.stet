@@ -43,16 +43,7 @@ pub fn plan_lift(
   extra_km: F64 = 0.0,
 ) -> Pair? {
   claim (result is not none) == (revolution.average_km < band.trigger_km(headroom_km))
-  claim if result is some(pair) {
-    pair.average_km == revolution.average_km and pair.first.at == start
-  }
-
-  // Each burn is paid for at the mass that the craft has as it fires.
-  claim if result is some(Pair { first, second, .. }) {
-    first.fuel_kg == burn(craft, mass_kg, first.at, first.delta_v_m_s).fuel_kg
-      and second.fuel_kg
-        == burn(craft, mass_kg - first.fuel_kg, second.at, second.delta_v_m_s).fuel_kg
-  }
+  claim if result is some(pair) { is_worked_out(revolution, craft, mass_kg, start, pair) }
 
   if not (revolution.average_km < band.trigger_km(headroom_km)) { return none }
 
@@ -70,13 +61,27 @@ pub fn plan_last_lift(
   headroom_km: F64,
   usable_kg: Kg,
 ) -> Pair? {
+  proved require plan_lift(revolution, band, craft, mass_kg, start, headroom_km) is some(usual)
+    and usual.fuel_kg() > usable_kg
+  claim (result is not none) == pays_for_10_m(revolution, craft, mass_kg, start, usable_kg)
+  claim if result is some(pair) {
+    pair.fuel_kg() <= usable_kg and is_highest(revolution, craft, mass_kg, start, usable_kg, pair)
+  }
+
+  claim if result is some(pair) { is_worked_out(revolution, craft, mass_kg, start, pair) }
+
   var reached_km = earth.radius_km + revolution.average_km + least_climb_km
   var best = hohmann(revolution, craft, mass_kg, start, reached_km)
   if best.fuel_kg() > usable_kg { return none }
 
   var too_far_km = aim_km(revolution, band, headroom_km, 0.0)
   while too_far_km - reached_km > search_width_km {
-    middle_km = (reached_km + too_far_km) / 2.0
+    invariant identical(best, hohmann(revolution, craft, mass_kg, start, reached_km))
+    invariant best.fuel_kg() <= usable_kg
+    invariant not (reached_km < earth.radius_km + revolution.average_km + least_climb_km)
+    invariant hohmann(revolution, craft, mass_kg, start, too_far_km).fuel_kg() > usable_kg
+
+    middle_km = reached_km + (too_far_km - reached_km) / 2.0
     pair = hohmann(revolution, craft, mass_kg, start, middle_km)
     if pair.fuel_kg() <= usable_kg {
       reached_km = middle_km
@@ -87,6 +92,55 @@ pub fn plan_last_lift(
   }
 
   best
+}
+
+// The pair is for this revolution and this start, and each burn is paid for at the mass that the
+// craft has as it fires.
+spec fn is_worked_out(
+  revolution: Revolution,
+  craft: Craft,
+  mass_kg: Kg,
+  start: Int,
+  pair: Pair,
+) -> Bool {
+  Pair { average_km, first, second } = pair
+  average_km == revolution.average_km
+    and first.at == start
+    and first.fuel_kg == burn(craft, mass_kg, first.at, first.delta_v_m_s).fuel_kg
+    and second.fuel_kg
+      == burn(craft, mass_kg - first.fuel_kg, second.at, second.delta_v_m_s).fuel_kg
+}
+
+pub spec fn pays_for_10_m(
+  revolution: Revolution,
+  craft: Craft,
+  mass_kg: Kg,
+  start: Int,
+  usable_kg: Kg,
+) -> Bool {
+  to = earth.radius_km + revolution.average_km + 0.01
+  hohmann(revolution, craft, mass_kg, start, to).fuel_kg() <= usable_kg
+}
+
+// The pair is a transfer of at least 10 m, and one that's at most a millimeter higher is too dear.
+// The comparisons are negated since the prover doesn't know that an average is finite. `hohmann`
+// panics on any distance that isn't.
+pub spec fn is_highest(
+  revolution: Revolution,
+  craft: Craft,
+  mass_kg: Kg,
+  start: Int,
+  usable_kg: Kg,
+  pair: Pair,
+) -> Bool {
+  pays_for_10_m(revolution, craft, mass_kg, start, usable_kg) and any to: F64 {
+    identical(pair, hohmann(revolution, craft, mass_kg, start, to))
+      and not (to < earth.radius_km + revolution.average_km + 0.01)
+      and any too_far: F64 {
+        not (too_far - to > 1e-6)
+          and hohmann(revolution, craft, mass_kg, start, too_far).fuel_kg() > usable_kg
+      }
+  }
 }
 
 // Returns how far from the Earth's center a lift aims.

@@ -82,21 +82,25 @@ spec fn listed_pair(lap: Lap, end: Int) -> Pair? {
   if lap.pair is some(pair) and pair.second.at < end { pair } else { none }
 }
 
-// Until the fuel runs out, every lap that's too low can pay for its lift, and gets it if it can.
+// Until the fuel runs out, every lap that's too low can pay for its usual pair or a last pair, and
+// gets it if it can.
 pub spec fn lifts_when_due(mission: Mission, outlook: Forecast) -> Bool {
   every lap in outlook.laps {
     if has_fuel(outlook, lap) and is_due(mission, outlook.headroom_km, lap) {
       lift_for(mission, outlook.headroom_km, lap) is some(lift)
-        and cost_kg(lift) <= spare_kg(mission, lap)
-        and takes_first_chance(mission, outlook.headroom_km, lap, lift)
+        and if cost_kg(lift) <= spare_kg(mission, lap) {
+          takes_first_chance(mission, outlook.headroom_km, lap, lift)
+        } else {
+          spends_the_rest(mission, lap)
+        }
     } else {
       lap.pair is none
     }
   }
 }
 
-// The fuel runs out as a lap that's too low ends, for want of just what its lift costs. By
-// lifts_when_due, that's the first lift that's too dear, and no pair comes after it.
+// The fuel runs out as a lap ends whose lift is due, and that can pay neither for its usual pair
+// nor for 10 m. By lifts_when_due, that's the first such lap, and no pair comes after it.
 pub spec fn runs_out_when_due(mission: Mission, outlook: Forecast) -> Bool {
   shortage = outlook.shortage else return true
   is_last = every pair in outlook.schedule.pairs { pair.second.at < shortage.at }
@@ -107,6 +111,13 @@ pub spec fn runs_out_when_due(mission: Mission, outlook: Forecast) -> Bool {
       and lift_for(mission, outlook.headroom_km, lap) is some(lift)
       and shortage.needed_kg == cost_kg(lift)
       and shortage.needed_kg > spare_kg(mission, lap)
+      and not pays_for_10_m(
+        lap.revolution,
+        mission.craft,
+        lap.ended.mass_kg,
+        lap.ended.now,
+        spare_kg(mission, lap),
+      )
   }
 }
 
@@ -139,6 +150,22 @@ spec fn takes_first_chance(mission: Mission, headroom_km: F64, lap: Lap, lift: P
     identical(lap.pair, some(pair))
       or (lap.pair is some(flown)
         and may_replace(mission, headroom_km, lap.revolution, lap.ended, pair, flown))
+  }
+}
+
+// A last pair climbs as high as the spare fuel allows. It has the same two excuses, and is never
+// swapped for another.
+spec fn spends_the_rest(mission: Mission, lap: Lap) -> Bool {
+  (flight, usable_kg) = (lap.ended, spare_kg(mission, lap))
+  any last: Pair {
+    cost_kg(last) <= usable_kg
+      and is_highest(lap.revolution, mission.craft, flight.mass_kg, flight.now, usable_kg, last)
+      and if at_first_chance(mission, flight.now, last) is some(pair)
+          and after_pair(flight, pair) is not none {
+            identical(lap.pair, some(pair))
+          } else {
+            lap.pair is none
+          }
   }
 }
 
