@@ -81,6 +81,22 @@ test "fuel that would climb less than 10 m isn't burned" with scenarios {
   })
 }
 
+// The example's last three rows.
+const row_600 = `,` + "\n    " + `{"height_km": 600, "kg_per_m3": 1.454e-13}`
+const row_800 = `,` + "\n    " + `{"height_km": 800, "kg_per_m3": 1.170e-14}`
+const row_1000 = `,` + "\n    " + `{"height_km": 1000, "kg_per_m3": 3.019e-15}`
+
+test "an air table that stops short of the apogee, or of 1,000 km, is refused" with scenarios {
+  with_tool(() => {
+    must_reach = "upkeep: the air table must reach from 120 km (reentry_km) to"
+    oval = (`400, "apogee_km": 410`, `500, "apogee_km": 700`)
+    expect run_imager([oval, (row_600, ""), (row_800, ""), (row_1000, "")], "2027-03-02")
+      == CommandResult { exit_code: 1, stderr: "{must_reach} 700 km\n" }
+    expect run_imager([(`"apogee_km": 410`, `"apogee_km": 1500`), (row_1000, "")], "2027-03-02")
+      == CommandResult { exit_code: 1, stderr: "{must_reach} 1000 km\n" }
+  })
+}
+
 test "the mission may come on standard input" with scenarios {
   with_tool(() => {
     expect run_command("- --until 2027-03-03", input: short_mission)
