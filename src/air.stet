@@ -17,7 +17,7 @@ pub TableError is Shown {
   }
 }
 
-type Level { height_km: F64, log_density: F64 }
+type Level { height_km: Height, log_density: F64 }
 
 pub type Air {
   levels: List<Level>,  // in order of rising height

@@ -48,6 +48,15 @@ pub data Mission {
 pub data Invalid { why: Text }
 
 pub fn parse(source: [u8]) -> Mission {
+  // The table covers the band, and the starting orbit as far up as standard tables go.
+  claim if succeeds {
+    Mission { air: table, orbit, band, reentry_km, .. } = result
+    table.bottom_km() <= reentry_km
+      and table.top_km() >= orbit.perigee_km
+      and table.top_km() >= band.ceiling_km
+      and (table.top_km() >= orbit.apogee_km or table.top_km() >= 1000.0)
+  }
+
   file = json.decode_strict<File>(source) catch e { fail Invalid { why: "{e}" } }
   table = Air.new(file.air) catch e { fail Invalid { why: "the air table {e}" } }
   if min(file.orbit.perigee_km, file.band.floor_km) <= file.reentry_km {

@@ -70,3 +70,23 @@ test "a mission that can't be right is refused, with the reason" {
   expect refusal(extended(`"density_factors": {"thin": 1.5}`))
     == `"density_factors": thin must be at most 1, and dense at least 1`
 }
+
+type Hundreds = Int where 4 <= it <= 20
+type Nudge = Int where -1 <= it <= 1
+
+test "a table is accepted just when it reaches the band and the orbit, as far as 1,000 km" (
+  one_end: Hundreds,
+  other_end: Hundreds,
+  ceiling: Hundreds,
+  nudge: Nudge,
+) {
+  (perigee_km, apogee_km) = (100 * min(one_end, other_end) - 1, 100 * max(one_end, other_end))
+  ceiling_km = 100 * ceiling - 2
+  needed_km = max(max(perigee_km, ceiling_km), if apogee_km > 1000 { 1000 } else { apogee_km })
+  top_km = each(perigee_km, apogee_km, ceiling_km, 1000) + nudge
+  source = changed(`295, "apogee_km": 305`, "{perigee_km}, \"apogee_km\": {apogee_km}")
+    .replace(`"ceiling_km": 310`, "\"ceiling_km\": {ceiling_km}")
+    .replace(`"height_km": 400`, "\"height_km\": {top_km}")
+  too_short = "the air table must reach from 120 km (reentry_km) to {needed_km} km"
+  expect refusal(source) == if top_km >= needed_km { "accepted" } else { too_short }
+}
