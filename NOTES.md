@@ -7,8 +7,6 @@
 - **Should the orbit be lifted early, ahead of a long forbidden period?** The spec lifts it "when it
   sinks", so a lift is only ever put off. The orbit can then sink well below the band, or reenter
   with fuel aboard.
-- **Should the air table have to reach the apogee?** It only has to reach the perigee and the
-  ceiling. The air above it is a guess, made without warning, that can move the dates by months.
 
 ## Rules that must always hold
 1. Ordinary wobble never triggers a burn. Only a whole revolution's average below the band does.
@@ -60,6 +58,8 @@
   ignored. Reentry is looked for once a minute.
 - A burn's fuel is rounded up to the milligram.
 - An orbit above the band is left to sink into it.
+- The air table must reach the perigee, the ceiling and the apogee, or 1,000 km in place of an apogee
+  that's higher. A refusal names the greatest of these heights.
 - The air's rows may come in any order, but no height may repeat, and density may not rise with
   height. It falls exponentially between rows, and goes on falling above the table as it did over its
   last halving: from the highest row that's at least twice as dense as the top one, or else from the

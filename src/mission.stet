@@ -45,6 +45,8 @@ pub data Mission {
   reentry_km: F64,
 }
 
+const standard_top_km = 1000.0  // where standard tables of the air end
+
 pub data Invalid { why: Text }
 
 pub fn parse(source: [u8]) -> Mission {
@@ -63,8 +65,12 @@ pub fn parse(source: [u8]) -> Mission {
     fail Invalid { why: "the perigee and the band must be above {file.reentry_km} km (reentry_km)" }
   }
 
-  // The thickest air is met between these, and a guess at it could be out many times over.
-  (lowest, highest) = (file.reentry_km, max(file.orbit.perigee_km, file.band.ceiling_km))
+  // The air between these decides the dates, and a guess at it could move them by months.
+  lowest = file.reentry_km
+  highest = max(
+    max(file.orbit.perigee_km, file.band.ceiling_km),
+    min(file.orbit.apogee_km, standard_top_km),
+  )
   if table.bottom_km() > lowest or table.top_km() < highest {
     fail Invalid { why: "the air table must reach from {lowest} km (reentry_km) to {highest} km" }
   }
