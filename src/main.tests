@@ -118,6 +118,24 @@ test "the report says when lifts stay clear of the ceiling" with scenarios {
   })
 }
 
+test "the report says when headroom leaves no lift to make" with scenarios {
+  with_tool(() => {
+    drifting = run_imager(
+      [
+        (`400, "apogee_km": 410`, `800, "apogee_km": 2000`),
+        (`51.6`, `63.43, "argument_of_perigee_deg": 135`),
+        (`"area_m2": 1.5`, `"area_m2": 0.001`),
+        (`390, "ceiling_km": 410`, `1433.9, "ceiling_km": 1433.91`),
+        (`{"from": "2027-04-10T00:00:00Z", "to": "2027-04-20T00:00:00Z"}`, ""),
+        (`"air": [`, `"air": [{"height_km": 100, "kg_per_m3": 5.297e-7},`),
+        (`3.019e-15}`, `3.019e-15}, {"height_km": 1500, "kg_per_m3": 5e-16}`),
+      ],
+      "2028-09-01",
+    )
+    expect drifting == printing("no_lift.txt")
+  })
+}
+
 test "a mistake gets a message and an exit code, and no forecast" with scenarios {
   with_tool(() => {
     expect run_command("-", input: changed(`"area_m2": 2, `, ""))
