@@ -122,3 +122,31 @@ test "the ends of every range still give a report" (
   text = printed(plan, if dense { :dense } else { :thin })
   expect not text.contains("NaN") and not text.contains("inf")
 }
+
+type Centimeters = Int where 0 <= it <= 100_000
+
+// Few missions need headroom, so it's added to forecasts with and without pairs and shortages.
+test "the report only speaks of lifts that it lists" (
+  case: Case,
+  usable: Grams,
+  flown: Minute,
+  headroom: Centimeters,
+) {
+  var plan = parse(short_mission)
+  plan.craft = Craft { ..plan.craft, fuel_kg: Kg.units(100 * usable), reserve_kg: 0 }
+  plan.band = Band { floor_km: 299.0, ceiling_km: 301.0 }
+  var outlook = forecast(plan, case, plan.start + 60 * flown)
+  outlook.headroom_km = F64(headroom) / 1e5
+
+  text = report(plan, [outlook], until)
+  lines = text.lines()
+  said = lines.filter(line => line.contains("lift"))
+  if headroom == 0 {
+    expect said.is_empty()
+  } else if lines.any(line => burn_line(line) is not none) {
+    clear = "{outlook.headroom_km.to_fixed(2)} km clear of the ceiling"
+    expect said == ["The average drifts up between burns, so lifts stay {clear}."]
+  } else {
+    expect said == ["No lift is made, since the average would later drift over the ceiling."]
+  }
+}
