@@ -46,6 +46,7 @@
   start, with headroom under the ceiling. That's a tenth of the band's width or 10 m, whichever is
   more, doubled until it's enough. Headroom beyond half the width also puts lifts off until the
   average is that much further down. So a later `--until` can change such a mission's earlier burns.
+- A case that has headroom and lists no pair says that no lift is made, and doesn't give the headroom.
 - A forbidden period may lie between the two burns of a pair. Periods may overlap, in any order.
 - A pair waits up to three hours for a forbidden period. After that it's planned again, from a newer
   average.

@@ -25,8 +25,12 @@ fn details(mission: Mission, forecast: Forecast) -> Text {
   }
 
   if forecast.headroom_km > 0.0 {
-    text.add("The average drifts up between burns, so lifts stay ")
-    text.add("{forecast.headroom_km.to_fixed(2)} km clear of the ceiling.\n")
+    if forecast.schedule.pairs.is_empty() {
+      text.add("No lift is made, since the average would later drift over the ceiling.\n")
+    } else {
+      text.add("The average drifts up between burns, so lifts stay ")
+      text.add("{forecast.headroom_km.to_fixed(2)} km clear of the ceiling.\n")
+    }
   }
 
   if forecast.shortage is some(shortage) {
