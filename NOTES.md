@@ -1,15 +1,13 @@
 # Notes
 
 ## Open questions about the spec
-- **May a last pair change the pairs before it?** They're meant to be planned as if there were no
-  last pair. But if the average would drift over the ceiling after it, rule 7 wins. The case gets
-  headroom, which holds for its whole forecast, so earlier lifts are smaller too.
-- **Should the orbit be lifted early, ahead of a long forbidden period?** The spec lifts it "when it
-  sinks", so a lift is only ever put off. The orbit can then sink well below the band, or reenter
-  with fuel aboard.
+- **Should an early pair be flown if the craft would reenter before its second burn?** No pair is
+  started then, early or due. So a craft whose perigee grazes the reentry altitude can pass up a
+  chance, and a later lift can have to wait. That's the one exception to rule 12.
 
 ## Rules that must always hold
-1. Ordinary wobble never triggers a burn. Only a whole revolution's average below the band does.
+1. Ordinary wobble never triggers a burn. Only a whole revolution's average below the band does:
+   one that's been flown or, for an early pair, one that the look ahead finds.
 2. A pair of burns starts only if there's fuel for both, and the reserve is never touched.
 3. Burns are listed in time order.
 4. No burn falls in a forbidden period.
@@ -17,14 +15,21 @@
 6. Only air brings the orbit down. The arithmetic doesn't, however long the forecast.
 7. A lift never takes the average altitude over the top of the band, at once or by a later drift,
    even to save the craft. So where one revolution loses tens of kilometers, the craft can reenter
-   with fuel aboard.
+   with fuel aboard. This holds after a last pair and an early pair too.
 8. A sunken orbit gets its lift at the first second that's allowed, but for the exceptions below.
 9. The fuel is never said to have run out while what's above the reserve would pay for a lift that's
    due, or for 10 m of it. It runs out at the first lift for which it would pay for neither, and no
-   burn comes after that.
+   burn comes after that. It only runs out when a lift is really due, even if an early pair spent
+   the last of it.
 10. A burn's fuel is worked from the mass that the craft has by then.
 11. A last pair is paid for in full without touching the reserve, and neither of its burns is in a
     forbidden period.
+12. With `--lift-ahead`, a lift only has to wait if a pair was flown at or since the last chance
+    before it, or there was no chance for 365 days.
+13. A pair is only early if, without it, a whole revolution's average would call for a lift that has
+    to wait. So with nothing forbidden, `--lift-ahead` changes nothing.
+14. An early pair never touches the reserve, burns in a forbidden period, or takes the average over
+    the ceiling.
 
 ## Other rules
 - Engine efficiency is the specific impulse, in seconds, and a burn is an instant. That suits a
@@ -46,12 +51,18 @@
   start, with headroom under the ceiling. That's a tenth of the band's width or 10 m, whichever is
   more, doubled until it's enough. Headroom beyond half the width also puts lifts off until the
   average is that much further down. So a later `--until` can change such a mission's earlier burns.
+- A last pair or an early pair can bring headroom about, and so change the pairs before it.
 - A case that has headroom and lists no pair says that no lift is made, and doesn't give the headroom.
 - A forbidden period may lie between the two burns of a pair. Periods may overlap, in any order.
 - A pair waits up to three hours for a forbidden period. After that it's planned again, from a newer
   average.
 - A last pair climbs as high as the fuel allows, to within a millimeter. It waits, is planned again and
   is listed like any other pair, but is never swapped for a larger one.
+- The look ahead takes in a revolution that ends exactly 365 days after the chance.
+- Whether a lift has to wait goes by its usual or last pair. A larger pair that's flown in its place
+  has a later second burn, so it may be put off with no line in the report, or start at once with one.
+- A wait goes on until the next pair even if the average drifts back into the band. It gets its line
+  even if the end of the forecast cuts that pair off.
 - The fuel can run out during a forbidden period, but only if it wouldn't pay for 10 m.
 - A pair isn't started if the craft would reenter before its second burn, and isn't listed if its
   second burn is past the end of the forecast.
