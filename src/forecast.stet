@@ -1,4 +1,5 @@
 // Flies a mission under one case of the atmosphere, lifting the orbit whenever it sinks.
+import ./ahead { has_to_wait }
 import ./craft { Kg }
 import ./flight { Conditions, Flight, Revolution }
 import ./forbidden { earliest_start, is_allowed }
@@ -22,11 +23,16 @@ pub data Shortage { at: Int, needed_kg: Kg }  // The usual pair needs this much.
 
 pub data Extremes { lowest_km: F64, highest_km: F64 }
 
+// It starts as a revolution ends whose lift has to wait, and lasts until the next pair or the end
+// of the upkeep.
+pub data Wait { from: Int, lowest_km: F64 }
+
 pub data Forecast {
   case: Case,
   headroom_km: F64,  // how far under the ceiling the lifts take the band to end
   schedule: Schedule,
   averages: Extremes? = none,  // of the revolutions up to the shortage
+  waits: List<Wait> = [],      // only kept if the mission lifts ahead
   shortage: Shortage? = none,
   reentry: Int? = none,
   laps: ProofOnly<List<Lap>> = proof_only([]),
@@ -129,6 +135,8 @@ fn Forecast.tend(
   if @shortage is not none { return none }
 
   @averages = widened(@averages, revolution.average_km)
+  if mission.lifts_ahead { @track_waits(mission, revolution, flight) }
+
   Mission { band, craft, .. } = mission
   (mass_kg, now, usable_kg) = (flight.mass_kg, flight.now, @schedule.usable_kg())
   lift = try plan_lift(revolution, band, craft, mass_kg, now, @headroom_km)
@@ -146,6 +154,16 @@ fn Forecast.tend(
 
   flight = try after_pair(flight, pair)
   pair
+}
+
+// Adds the revolution to the wait that's going on, or starts one if its lift has to wait.
+fn Forecast.track_waits(edit self, mission: Mission, revolution: Revolution, flight: Flight) {
+  if edit @waits.last() is some(wait)
+      and not (@schedule.pairs.last() is some(pair) and pair.first.at >= wait.from) {
+    wait.lowest_km = min(wait.lowest_km, revolution.average_km)
+  } else if has_to_wait(mission, @headroom_km, revolution, flight) {
+    @waits.push(Wait { from: flight.now, lowest_km: revolution.average_km })
+  }
 }
 
 // The air goes on pulling the orbit down while a pair waits and is flown. If that would leave the

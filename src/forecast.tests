@@ -351,3 +351,38 @@ test "the fuel is never said to run out while it would pay for a climb of 10 m" 
   mass_kg = F64(dry_kg) + F64(schedule.left_kg)
   expect F64(schedule.usable_kg()) < mass_kg * delta_v_m_s / (9.80665 * F64(impulse)) + 2e-6
 }
+
+// No burn is allowed until `to`, so there's no chance to lift ahead.
+fn closed_until(source: Str, to: Int) -> Mission {
+  Mission { ..parse(source), forbidden: [Period { from: 0, to }], lifts_ahead: true }
+}
+
+test "a wait runs from the lift that's first put off to the next pair, and is listed once" {
+  due = life_with([]).schedule.pairs[0].first.at
+  plan = closed_until(short_mission, due + each(0, 3600, 2 * day))
+  outlook = forecast(plan, :normal, due + 5 * day)
+  expect outlook.waits == [Wait { from: due, lowest_km: outlook.schedule.pairs[0].average_km }]
+  expect forecast(Mission { ..plan, lifts_ahead: false }, :normal, due + 5 * day).waits.is_empty()
+}
+
+test "a wait that no pair ends lasts until reentry or the end of the forecast" {
+  due = life_with([]).schedule.pairs[0].first.at
+  plan = closed_until(short_mission, 1 << 40)
+  expect forecast(plan, :normal, due).waits.is_empty()
+
+  outlook = forecast(plan, :normal, due + each(1, day, 365 * day))
+  averages = outlook.averages else panic("it went round")
+  expect outlook.waits == [Wait { from: due, lowest_km: averages.lowest_km }]
+}
+
+// As the orbit sinks, 10 m gets dearer, until the 272 mg that paid for it at 290 km no longer do.
+test "a wait ends with the revolution at which the fuel runs out" {
+  source =
+    changed(`"fuel_kg": 2`, `"fuel_kg": 1`).replace(`"reserve_kg": 0.5`, `"reserve_kg": 0.999728`)
+  plan = closed_until(source, 1 << 40)
+  outlook = forecast(plan, :normal, plan.start + 365 * day)
+  shortage = outlook.shortage else panic("the fuel should run out")
+  [wait] = outlook.waits else panic("there should be one wait")
+  expect wait.from < shortage.at and outlook.reentry is not none
+  expect wait.lowest_km == outlook.averages?.lowest_km
+}

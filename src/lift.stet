@@ -50,6 +50,34 @@ pub fn plan_lift(
   hohmann(revolution, craft, mass_kg, start, aim_km(revolution, band, headroom_km, extra_km))
 }
 
+// Returns the usual transfer from this revolution, whether or not a lift is due, or a last pair if
+// that's too dear. Returns none if `usable_kg` pays for neither.
+pub fn plan_affordable_lift(
+  revolution: Revolution,
+  band: Band,
+  craft: Craft,
+  mass_kg: Kg,
+  start: Int,
+  headroom_km: F64,
+  usable_kg: Kg,
+) -> Pair? {
+  usual = usual_lift(revolution, band, craft, mass_kg, start, headroom_km)
+  if usual.fuel_kg() <= usable_kg { return usual }
+
+  plan_last_lift(revolution, band, craft, mass_kg, start, headroom_km, usable_kg)
+}
+
+fn usual_lift(
+  revolution: Revolution,
+  band: Band,
+  craft: Craft,
+  mass_kg: Kg,
+  start: Int,
+  headroom_km: F64,
+) -> Pair {
+  hohmann(revolution, craft, mass_kg, start, aim_km(revolution, band, headroom_km, 0.0))
+}
+
 // Returns the transfer that climbs highest on `usable_kg`, which is too little for the usual lift.
 // Returns none if it would climb less than 10 m.
 pub fn plan_last_lift(
@@ -61,8 +89,8 @@ pub fn plan_last_lift(
   headroom_km: F64,
   usable_kg: Kg,
 ) -> Pair? {
-  proved require plan_lift(revolution, band, craft, mass_kg, start, headroom_km) is some(usual)
-    and usual.fuel_kg() > usable_kg
+  proved require usual_lift(revolution, band, craft, mass_kg, start, headroom_km).fuel_kg()
+    > usable_kg
   claim (result is not none) == pays_for_10_m(revolution, craft, mass_kg, start, usable_kg)
   claim if result is some(pair) {
     pair.fuel_kg() <= usable_kg and is_highest(revolution, craft, mass_kg, start, usable_kg, pair)

@@ -1,11 +1,11 @@
-// upkeep MISSION [--until DATE]
+// upkeep MISSION [--until DATE] [--lift-ahead]
 import cli
 import io
 import parallel
 import system
 import time
 import ./forecast { forecast }
-import ./mission { Case, Invalid }
+import ./mission { Case, Invalid, Mission }
 import ./report { report }
 
 // Plans the burns that hold a low orbit in an altitude band, and forecasts when the fuel runs out
@@ -13,6 +13,7 @@ import ./report { report }
 data Options {
   file: cli.FileOrDash,  // the mission, in JSON, or - for standard input
   until: time.Date?,     // stop as this day begins, in UTC (default: 100 years after the start)
+  lift_ahead: Bool,      // top the orbit up before a forbidden period, and list the lifts that wait
 }
 
 Options is cli.Cli { file as "MISSION", until as "--until YYYY-MM-DD" }
@@ -20,7 +21,8 @@ Options is cli.Cli { file as "MISSION", until as "--until YYYY-MM-DD" }
 const last_date = time.Date { year: 9999, month: 12, day: 31 }
 
 fn run(options: Options) -> Text {
-  plan = mission.parse(io.reader_or_stdin(options.file.path()).read_all())
+  source = io.reader_or_stdin(options.file.path()).read_all()
+  plan = Mission { ..mission.parse(source), lifts_ahead: options.lift_ahead }
   start_date = time.date(Moment.from_seconds(plan.start))
   until = options.until else start_date.plus_months(100 * 12) else last_date
   if until <= start_date {

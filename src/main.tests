@@ -23,14 +23,14 @@ test "the report lists each case's burns and a summary, as far as --until" with 
 const imager_file: [u8] = embed "../examples/imager.json"
 
 // Runs the example, with pieces of its text replaced.
-fn run_imager(changes: [(Str, Str)], until: Str) -> CommandResult {
+fn run_imager(changes: [(Str, Str)], until: Str, option: Str = "") -> CommandResult {
   var input = imager_file.utf8_lossy()
   for (from, to) in changes {
     expect input.count(from) == 1
     input = input.replace(from, to)
   }
 
-  run_command("- --until {until}", input: input)
+  run_command("- --until {until} {option}", input: input)
 }
 
 test "a tank that can't pay for a lift to a high ceiling is spent on a smaller one" with scenarios {
@@ -133,6 +133,26 @@ test "the report says when headroom leaves no lift to make" with scenarios {
       "2028-09-01",
     )
     expect drifting == printing("no_lift.txt")
+  })
+}
+
+test "a lift that can't be paid for doesn't have to wait" with scenarios {
+  with_tool(() => {
+    changes = [(`"fuel_kg": 4`, `"fuel_kg": 1.0003`), ("04-10", "03-15")]
+    expect run_imager(changes, "2027-05-01", "--lift-ahead")
+      == printing("ahead_too_little_fuel.txt")
+  })
+}
+
+test "an orbit that's above the band as a period begins has to wait for its lift" with scenarios {
+  with_tool(() => {
+    changes = [
+      (`"apogee_km": 410`, `"apogee_km": 900`),
+      (`390, "ceiling_km": 410`, `651, "ceiling_km": 652`),
+      ("04-10", "03-03"),
+      ("04-20", "03-30"),
+    ]
+    expect run_imager(changes, "2027-04-01", "--lift-ahead") == printing("ahead_above_band.txt")
   })
 }
 

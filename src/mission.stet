@@ -43,6 +43,7 @@ pub data Mission {
   air: Air,
   density_factors: DensityFactors,
   reentry_km: F64,
+  lifts_ahead: Bool = false,  // The command line sets this, and not the file.
 }
 
 const standard_top_km = 1000.0  // where standard tables of the air end

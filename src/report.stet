@@ -19,6 +19,11 @@ fn details(mission: Mission, forecast: Forecast) -> Text {
     if forecast.schedule.pairs.is_empty() { "No burns.\n" } else { burns(forecast.schedule) }
   )
 
+  for wait in forecast.waits {
+    text.add("A lift has to wait from {timestamp(wait.from)}, ")
+    text.add("and the average sinks to {wait.lowest_km.to_fixed(2)} km.\n")
+  }
+
   if forecast.averages is some(averages) {
     text.add("While the fuel lasts, the average altitude is ")
     text.add("{averages.lowest_km.to_fixed(2)} to {averages.highest_km.to_fixed(2)} km.\n")
