@@ -1,12 +1,49 @@
-// Sees where a forbidden period gets in the way of a lift.
+// Sees where a forbidden period gets in the way of a lift, and plans an early pair ahead of it.
+//
+// Each function takes a flight, and the revolution that it has just ended.
 import ./flight { Flight, Revolution }
 import ./forbidden { earliest_start }
-import ./lift { plan_affordable_lift }
+import ./lift { has_room, plan_affordable_lift }
 import ./mission { Mission }
 import ./schedule { Pair }
 
-// Whether the revolution that the flight has just ended calls for a lift that's paid for, but that
-// a forbidden period keeps from starting at this very second.
+const look_ahead_seconds = 365 * 24 * 3600
+
+// Returns the pair to fly though no lift is due, if this is the last chance before one has to wait.
+pub fn early_pair(
+  mission: Mission,
+  headroom_km: F64,
+  revolution: Revolution,
+  flight: Flight,
+) -> Pair? {
+  pair = try chance(mission, headroom_km, revolution, flight)
+  Pair { ..pair, averts_wait_at: try wait_ahead(mission, headroom_km, flight) }
+}
+
+// Coasts on, and returns when the next lift falls due if it has to wait and no chance comes first.
+// Since it stops at a chance, the look aheads between two pairs never fly the same stretch twice.
+fn wait_ahead(mission: Mission, headroom_km: F64, flight: Flight) -> Int? {
+  var later = copy flight
+  loop {
+    revolution = later.fly_revolution() catch _ { return none }
+    if later.now > flight.now + look_ahead_seconds { return none }
+    if revolution.average_km < mission.band.trigger_km(headroom_km) {
+      return if has_to_wait(mission, headroom_km, revolution, later) { later.now } else { none }
+    }
+
+    if chance(mission, headroom_km, revolution, later) is not none { return none }
+  }
+}
+
+// Returns the revolution's pair if it climbs at least 10 m, is paid for and can start at once.
+fn chance(mission: Mission, headroom_km: F64, revolution: Revolution, flight: Flight) -> Pair? {
+  if not has_room(revolution, mission.band, headroom_km) { return none }
+
+  pair = try pair_for(mission, headroom_km, revolution, flight)
+  if can_start(mission, pair) { pair } else { none }
+}
+
+// Whether a lift is due and paid for, but a forbidden period keeps it from starting at once.
 pub fn has_to_wait(
   mission: Mission,
   headroom_km: F64,

@@ -1,5 +1,5 @@
 // Flies a mission under one case of the atmosphere, lifting the orbit whenever it sinks.
-import ./ahead { has_to_wait }
+import ./ahead { early_pair, has_to_wait }
 import ./craft { Kg }
 import ./flight { Conditions, Flight, Revolution }
 import ./forbidden { earliest_start, is_allowed }
@@ -139,7 +139,14 @@ fn Forecast.tend(
 
   Mission { band, craft, .. } = mission
   (mass_kg, now, usable_kg) = (flight.mass_kg, flight.now, @schedule.usable_kg())
-  lift = try plan_lift(revolution, band, craft, mass_kg, now, @headroom_km)
+  lift = plan_lift(revolution, band, craft, mass_kg, now, @headroom_km) else {
+    if not mission.lifts_ahead { return none }
+
+    early = try early_pair(mission, @headroom_km, revolution, flight)
+    flight = try after_pair(flight, early)
+    return early
+  }
+
   pair = if @schedule.can_afford(lift) {
     usual = try when_allowed(mission, lift)
     @larger_pair(mission, revolution, flight, usual) else usual

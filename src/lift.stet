@@ -25,7 +25,7 @@ pub fn Band.trigger_km(self, headroom_km: F64) -> F64 {
 const reach = 0.9
 const standard_gravity = 9.80665  // m/s²
 
-const least_climb_km = 0.01  // of a last pair
+const least_climb_km = 0.01  // of a last pair or an early one
 
 // The search for a last pair goes nearly as fine as an F64 can. A millimeter would do for the
 // climb, but could leave milligrams unspent.
@@ -48,6 +48,11 @@ pub fn plan_lift(
   if not (revolution.average_km < band.trigger_km(headroom_km)) { return none }
 
   hohmann(revolution, craft, mass_kg, start, aim_km(revolution, band, headroom_km, extra_km))
+}
+
+// Whether the usual transfer from this revolution climbs at least 10 m.
+pub fn has_room(revolution: Revolution, band: Band, headroom_km: F64) -> Bool {
+  usual_climb_km(revolution, band, headroom_km) >= least_climb_km
 }
 
 // Returns the usual transfer from this revolution, whether or not a lift is due, or a last pair if
@@ -131,8 +136,9 @@ spec fn is_worked_out(
   start: Int,
   pair: Pair,
 ) -> Bool {
-  Pair { average_km, first, second } = pair
+  Pair { average_km, first, second, averts_wait_at } = pair
   average_km == revolution.average_km
+    and averts_wait_at is none
     and first.at == start
     and first.fuel_kg == burn(craft, mass_kg, first.at, first.delta_v_m_s).fuel_kg
     and second.fuel_kg
@@ -173,8 +179,11 @@ pub spec fn is_highest(
 
 // Returns how far from the Earth's center a lift aims.
 fn aim_km(revolution: Revolution, band: Band, headroom_km: F64, extra_km: F64) -> F64 {
-  average_km = revolution.average_km
-  earth.radius_km + average_km + reach * (band.ceiling_km - headroom_km - average_km) + extra_km
+  earth.radius_km + revolution.average_km + usual_climb_km(revolution, band, headroom_km) + extra_km
+}
+
+fn usual_climb_km(revolution: Revolution, band: Band, headroom_km: F64) -> F64 {
+  reach * (band.ceiling_km - headroom_km - revolution.average_km)
 }
 
 // Returns the transfer from the revolution's average to a circle `to` km from the Earth's center.

@@ -136,6 +136,69 @@ test "the report says when headroom leaves no lift to make" with scenarios {
   })
 }
 
+test "--lift-ahead holds the example's band through its forbidden period" with scenarios {
+  with_tool(() => {
+    expect run_imager([], "2027-05-01", "--lift-ahead") == printing("ahead_imager.txt")
+  })
+}
+
+test "an early pair is flown even if it won't hold the band to the period's end" with scenarios {
+  with_tool(() => {
+    changes = [
+      (`400, "apogee_km": 410`, `300, "apogee_km": 310`),
+      (`"fuel_kg": 4`, `"fuel_kg": 20`),
+      (`390, "ceiling_km": 410`, `290, "ceiling_km": 320`),
+      ("04-10", "03-10"),
+      ("04-20", "03-23"),
+    ]
+    expect run_imager(changes, "2027-03-25", "--lift-ahead") == printing("ahead_long_closure.txt")
+  })
+}
+
+test "a gap of four hours between periods has a chance, and half an hour has none" with scenarios {
+  with_tool(() => {
+    periods = """
+      2027-03-01T00:00:00Z", "to": "2027-03-15T00:00:00Z"},
+      \{"from": "2027-03-15T00:30:00Z", "to": "2027-04-05T00:00:00Z"},
+      \{"from": "2027-04-05T04:00:00Z
+      """
+    changes = [("2027-04-10T00:00:00Z", periods), ("04-20", "04-25")]
+    expect run_imager(changes, "2027-04-27", "--lift-ahead") == printing("ahead_gaps.txt")
+  })
+}
+
+test "an early pair may spend the last of the fuel, which runs out later" with scenarios {
+  with_tool(() => {
+    changes = [(`"fuel_kg": 4`, `"fuel_kg": 1.2`), ("04-10", "03-15")]
+    expect run_imager(changes, "2027-05-01", "--lift-ahead") == printing("ahead_last_pair.txt")
+  })
+}
+
+test "the look ahead goes past --until, but not past a year" with scenarios {
+  with_tool(() => {
+    changes = [
+      (`400, "apogee_km": 410`, `520, "apogee_km": 530`),
+      (`390, "ceiling_km": 410`, `510, "ceiling_km": 535`),
+      ("04-10", "03-10"),
+      ("2027-04-20", "2035-01-01"),
+    ]
+    expect run_imager(changes, "2027-04-01", "--lift-ahead") == printing("ahead_year.txt")
+  })
+}
+
+test "an early pair that would drift over the ceiling brings headroom about" with scenarios {
+  with_tool(() => {
+    changes = [
+      (`400, "apogee_km": 410`, `640, "apogee_km": 1000`),
+      (`51.6`, `90`),
+      (`390, "ceiling_km": 410`, `827.75, "ceiling_km": 827.85`),
+      ("04-10", "03-03"),
+      ("04-20", "05-20"),
+    ]
+    expect run_imager(changes, "2027-06-01", "--lift-ahead") == printing("ahead_headroom.txt")
+  })
+}
+
 test "a lift that can't be paid for doesn't have to wait" with scenarios {
   with_tool(() => {
     changes = [(`"fuel_kg": 4`, `"fuel_kg": 1.0003`), ("04-10", "03-15")]

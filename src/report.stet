@@ -19,11 +19,7 @@ fn details(mission: Mission, forecast: Forecast) -> Text {
     if forecast.schedule.pairs.is_empty() { "No burns.\n" } else { burns(forecast.schedule) }
   )
 
-  for wait in forecast.waits {
-    text.add("A lift has to wait from {timestamp(wait.from)}, ")
-    text.add("and the average sinks to {wait.lowest_km.to_fixed(2)} km.\n")
-  }
-
+  text.add(early_pairs_and_waits(forecast))
   if forecast.averages is some(averages) {
     text.add("While the fuel lasts, the average altitude is ")
     text.add("{averages.lowest_km.to_fixed(2)} to {averages.highest_km.to_fixed(2)} km.\n")
@@ -69,6 +65,23 @@ fn burns(schedule: Schedule) -> Text {
   }
 
   unicode.format_table(rows, [:right, :left, :right, :right, :right, :right])
+}
+
+fn early_pairs_and_waits(forecast: Forecast) -> Text {
+  var lines = List<(Int, Text)>()
+  for index, pair in forecast.schedule.pairs {
+    wait_at = pair.averts_wait_at else continue
+    reason = "without it, a lift would have to wait from {timestamp(wait_at)}"
+    lines.push((pair.first.at, "Pair {index + 1} is early: {reason}.\n"))
+  }
+
+  for wait in forecast.waits {
+    cost = "the average sinks to {wait.lowest_km.to_fixed(2)} km"
+    lines.push((wait.from, "A lift has to wait from {timestamp(wait.from)}, and {cost}.\n"))
+  }
+
+  lines.sort_by(((at, _)) => at)
+  lines.map(((_, line)) => line).join("")
 }
 
 fn summary(forecasts: [Forecast], until: time.Date) -> Text {

@@ -8,6 +8,7 @@ pub data Pair {
   average_km: F64,  // of the revolution that called for it
   first: Burn,
   second: Burn,
+  averts_wait_at: Int? = none,  // of an early pair: when a lift would have to wait without it
 } where first.at < second.at
 
 pub fn Pair.fuel_kg(self) -> Kg { @first.fuel_kg + @second.fuel_kg }
