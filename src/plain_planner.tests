@@ -14,11 +14,22 @@ pub data Outcome {
   averages: List<F64> = [],
   shortage: (Int, Kg)? = none,
   reentry: Int? = none,
+  remarks: List<Remark> = [],  // in the order that they came up
 }
 
-pub fn plan(draft: Draft, closures: [Closure], density_factor: F64) -> Outcome {
+pub type Remark =
+  | early(Int, Int)       // the pair's number, and when a lift would have had to wait
+  | wait(Int, List<F64>)  // its start, and every average in it
+
+pub fn plan(
+  draft: Draft,
+  closures: [Closure],
+  density_factor: F64,
+  lifts_ahead: Bool = false,
+) -> Outcome {
   air = Air(drafts.air_rows.map(((height_km, kg_per_m3)) => Row { height_km, kg_per_m3 }))
   var flight = launch(draft, air, density_factor), outcome = Outcome { left_kg: draft.fuel_kg() }
+  var is_waiting = false
   loop {
     revolution = flight.fly_revolution() catch reentered {
       if reentered.at < end { outcome.reentry = reentered.at }
@@ -28,11 +39,19 @@ pub fn plan(draft: Draft, closures: [Closure], density_factor: F64) -> Outcome {
     if flight.now >= end { return outcome }
     if outcome.shortage is not none { continue }
     outcome.averages.push(revolution.average_km)
-    if revolution.average_km >= F64(draft.floor_km) { continue }
+    usual = usual_lift(draft, revolution.average_km, outcome.left_kg)
+    if lifts_ahead and not is_waiting and has_to_wait(draft, closures, flight.now, usual) {
+      outcome.remarks.push(:wait(flight.now, []))
+      is_waiting = true
+    }
 
-    usual_km = 0.9 * (F64(draft.ceiling_km()) - revolution.average_km)
-    usual = Lift { average_km: revolution.average_km, left_kg: outcome.left_kg, climb_km: usual_km }
-    chosen = if can_pay(draft, usual) {
+    if is_waiting and edit outcome.remarks.last() is some(:wait(_, averages)) {
+      averages.push(revolution.average_km)
+    }
+
+    chosen = if revolution.average_km >= F64(draft.floor_km) {
+      if lifts_ahead { early_pair(draft, closures, flight, usual) } else { none }
+    } else if can_pay(draft, usual) {
       chosen_pair(draft, closures, flight, usual)
     } else if highest_lift(draft, usual) is some(last) {
       tried(draft, closures, flight, last).map(((pair, _)) => pair)
@@ -47,10 +66,53 @@ pub fn plan(draft: Draft, closures: [Closure], density_factor: F64) -> Outcome {
     flight.fly_pair(pair)
     outcome.left_kg -= cost_kg(pair)
     outcome.pairs.push(pair)
+    is_waiting = false
+    if pair.averts_wait_at is some(at) { outcome.remarks.push(:early(outcome.pairs.size, at)) }
   }
 }
 
 data Lift { average_km: F64, left_kg: Kg, climb_km: F64 }
+
+fn usual_lift(draft: Draft, average_km: F64, left_kg: Kg) -> Lift {
+  Lift { average_km, left_kg, climb_km: 0.9 * (F64(draft.ceiling_km()) - average_km) }
+}
+
+fn paid_pair(draft: Draft, now: Int, usual: Lift) -> Pair? {
+  hohmann(draft, if can_pay(draft, usual) { usual } else { try highest_lift(draft, usual) }, now)
+}
+
+fn is_clear(closures: [Closure], pair: Pair) -> Bool {
+  is_free(closures, pair.first.at) and is_free(closures, pair.second.at)
+}
+
+fn is_chance(draft: Draft, closures: [Closure], now: Int, usual: Lift) -> Bool {
+  usual.climb_km >= 0.01 and paid_pair(draft, now, usual) is some(pair) and is_clear(closures, pair)
+}
+
+fn has_to_wait(draft: Draft, closures: [Closure], now: Int, usual: Lift) -> Bool {
+  usual.average_km < F64(draft.floor_km)
+    and paid_pair(draft, now, usual) is some(pair)
+    and not is_clear(closures, pair)
+}
+
+fn early_pair(draft: Draft, closures: [Closure], flight: Flight, usual: Lift) -> Pair? {
+  if not is_chance(draft, closures, flight.now, usual) { return none }
+
+  var coasting = copy flight, next = usual
+  while next.average_km >= F64(draft.floor_km) {
+    revolution = coasting.fly_revolution() catch _ { return none }
+    next = usual_lift(draft, revolution.average_km, usual.left_kg)
+    if is_chance(draft, closures, coasting.now, next) { return none }
+    if coasting.now - flight.now > 365 * 86_400 { return none }
+  }
+
+  if not has_to_wait(draft, closures, coasting.now, next) { return none }
+
+  pair = Pair { ..try paid_pair(draft, flight.now, usual), averts_wait_at: coasting.now }
+  var trial = copy flight
+  trial.fly_pair(pair) catch _ { return none }
+  pair
+}
 
 fn cost_kg(pair: Pair) -> Kg { pair.first.fuel_kg + pair.second.fuel_kg }
 

@@ -8,18 +8,19 @@ import ./plain_planner { Outcome, plan }
 
 const cases = [("thin", 0.25), ("normal", 1.0), ("dense", 3.0)]
 
-fn expect_plain_report(draft: Draft, closures: [Closure]) {
+fn expect_plain_report(draft: Draft, closures: [Closure], lifts_ahead: Bool = false) {
   var expected = List<Text>()
   var summary: List<Text> = ["Air Pairs Fuel left (kg) Fuel runs out Reentry"]
   for (name, factor) in cases {
-    outcome = plan(draft, closures, factor)
+    outcome = plan(draft, closures, factor, lifts_ahead)
     expected.push("In {name} air (the table's density x {factor})")
     expected.append(details(draft, outcome))
     summary.push("{name} {totals(outcome)}")
   }
 
   expected.append(summary)
-  result = run_command("- --until {until}", input: draft.file(closures))
+  option = if lifts_ahead { "--lift-ahead" } else { "" }
+  result = run_command("- --until {until} {option}", input: draft.file(closures))
   expect result.stderr == "" and result.exit_code == 0
 
   printed = result.stdout.lines().map(line => line.words().list().join(" "))
@@ -37,6 +38,17 @@ fn details(draft: Draft, outcome: Outcome) -> List<Text> {
       amounts = "{burn.delta_v_m_s.to_fixed(3)} {burn.fuel_kg} {left_kg}"
       lines.push("{index + 1} {utc(burn.at)}{average} {amounts}")
     }
+  }
+
+  for remark in outcome.remarks {
+    lines.push(match remark {
+      :early(number, at) =>
+        "Pair {number} is early: without it, a lift would have to wait from {utc(at)}."
+      :wait(at, averages) => {
+        lowest = (averages.min() else panic("it starts with one")).to_fixed(2)
+        "A lift has to wait from {utc(at)}, and the average sinks to {lowest} km."
+      }
+    })
   }
 
   if outcome.averages.min() is some(lowest) and outcome.averages.max() is some(highest) {
@@ -85,10 +97,10 @@ data Obstacle {
 type Obstacles = List<Obstacle> where it.size <= 4
 
 // Puts each obstacle in the way of the schedule that the earlier ones left.
-fn placed(draft: Draft, obstacles: [Obstacle]) -> List<Closure> {
+fn placed(draft: Draft, obstacles: [Obstacle], lifts_ahead: Bool = false) -> List<Closure> {
   var closures = List<Closure>()
   for obstacle in obstacles {
-    pairs = plan(draft, closures, cases[obstacle.case % 3].1).pairs
+    pairs = plan(draft, closures, cases[obstacle.case % 3].1, lifts_ahead).pairs
     if pairs.is_empty() { continue }
 
     pair = pairs[Int(obstacle.pair) % pairs.size]
@@ -107,6 +119,15 @@ test "a mission file's report is the plain planner's" (draft: Draft, obstacles: 
     main.main,
     autostart: false,
     () => expect_plain_report(draft, placed(draft, obstacles)),
+  )
+}
+
+test "with --lift-ahead, the report is the plain planner's too" (draft: Draft, obstacles: Obstacles)
+    with scenarios {
+  scenarios.run(
+    main.main,
+    autostart: false,
+    () => expect_plain_report(draft, placed(draft, obstacles, true), true),
   )
 }
 
