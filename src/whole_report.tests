@@ -153,3 +153,31 @@ test "burns get cheaper along a schedule, as the rocket equation says" with scen
   expect costs[costs.size - 1] < 0.9 * costs[0]
   scenarios.run(main.main, autostart: false, () => expect_plain_report(draft, []))
 }
+
+test "early pairs and waits are listed together, in time order" with scenarios {
+  draft = Draft {
+    start_ms: 0,
+    zone: 0,
+    floor_km: 290,
+    width_km: 2,
+    lead_km: -12,
+    ovality_km: 0,
+    inclination_deg: 52,
+    anomaly_deg: 0,
+    dry_kg: 60,
+    usable_grams: 2000,
+    reserve_grams: 100,
+    impulse_s: 220,
+  }
+
+  closures = [(0, 10), (24, 44), (60, 200)].map(((from, to)) => Closure {
+    from_ms: 1000 * (draft.start() + 3600 * from),
+    to_ms: 1000 * (draft.start() + 3600 * to),
+    zone: 0,
+  })
+
+  // The first period has no chance before it, and a lift is due at the last one before the second.
+  are_early = plan(draft, closures, 1.0, true).remarks.map(remark => remark is :early(_, _))
+  expect are_early == [false, false, true, false]
+  scenarios.run(main.main, autostart: false, () => expect_plain_report(draft, closures, true))
+}

@@ -1,0 +1,200 @@
+// Tries --lift-ahead at its edges, through whole forecasts.
+import ./craft { Craft, Kg }
+import ./flight { Conditions }
+import ./forbidden { Period }
+import ./forecast { Forecast, forecast }
+import ./lift { Band }
+import ./mission { Case, parse }
+import ./orbit { Elements }
+import ./samples { changed, oval_mission, short_mission }
+
+const day = 24 * 3600
+const forever = 1 << 40
+
+fn ahead_of(plan: Mission, periods: [Period]) -> Mission {
+  Mission { ..plan, forbidden: copy periods, lifts_ahead: true }
+}
+
+fn launched(plan: Mission, case: Case) -> Flight {
+  craft = plan.craft
+  conditions = Conditions {
+    air: plan.air,
+    density_factor: plan.density_factors.of_case(case),
+    drag_area_m2: craft.area_m2 * craft.drag_coefficient,
+    reentry_km: plan.reentry_km,
+  }
+
+  mass_kg = craft.dry_mass_kg + craft.fuel_kg
+  Flight { conditions, state: plan.orbit.state(), mass_kg, now: plan.start }
+}
+
+data End { at: Int, average_km: F64 }
+
+// Returns the ends of the revolutions of a craft that never burns, in normal air.
+fn coasted(plan: Mission, days: Int) -> List<End> {
+  var flight = launched(plan, :normal), ends = List<End>()
+  while flight.now < plan.start + days * day {
+    revolution = flight.fly_revolution() catch _ { break }
+    ends.push(End { at: flight.now, average_km: revolution.average_km })
+  }
+
+  ends
+}
+
+// Forbids every burn from just after the pair that could start at `chance`.
+fn closed_after(plan: Mission, chance: Int) -> Forecast {
+  forecast(ahead_of(plan, [Period { from: chance + 3600, to: forever }]), :normal, chance + day)
+}
+
+test "one forbidden second on either burn of the next lift brings it a revolution forward" {
+  plan = parse(short_mission)
+  due = forecast(plan, :normal, plan.start + 10 * day).schedule.pairs[0]
+  at = each(due.first.at, due.second.at)
+  outlook = forecast(ahead_of(plan, [Period { from: at, to: at }]), :normal, at + day)
+  [early] = outlook.schedule.pairs else panic("there should be one pair")
+  expect early.first.at == coasted(plan, 10).last_where(end => end.at < due.first.at)?.at
+  expect early.averts_wait_at == due.first.at and outlook.waits.is_empty()
+
+  between = Period { from: due.first.at + 1, to: due.second.at - 1 }
+  expect forecast(ahead_of(plan, [between]), :normal, at + day).schedule.pairs == [due]
+}
+
+test "the look ahead takes in a revolution that ends after 365 days, but not a minute later" {
+  var plan = parse(changed(`295, "apogee_km": 305`, `390, "apogee_km": 400`))
+  plan.craft = Craft { ..plan.craft, area_m2: 0.2 }
+  ends = coasted(plan, 400)
+  late = each(0, 60)
+  times = Set.of(ends.map(end => end.at))
+  chance = ends.first_where(end => times.has(end.at + 365 * day + late)) else panic("none fits")
+  due = ends.first_where(end => end.at == chance.at + 365 * day + late) else panic("it was found")
+  plan.band = Band { floor_km: due.average_km + 1e-6, ceiling_km: 400.0 }
+  expect ends.first_where(end => end.average_km < plan.band.floor_km) == due
+
+  found = closed_after(plan, chance.at).schedule.pairs.map(pair => pair.averts_wait_at)
+  expect found == if late == 0 { [due.at] } else { [] }
+}
+
+test "a chance needs a climb of 10 m, which is nine tenths of 11.12 m" {
+  var plan = parse(short_mission)
+  first = coasted(plan, 1)[0]
+  plan.band = Band { floor_km: 290.0, ceiling_km: first.average_km + 0.01112 }
+  expect closed_after(plan, first.at).schedule.pairs.size == 1
+
+  plan.band = Band { floor_km: 290.0, ceiling_km: first.average_km + 0.01111 }
+  expect closed_after(plan, first.at).schedule.pairs.is_empty()
+}
+
+test "the look ahead finds nothing if the craft would reenter first" {
+  var plan = parse(short_mission)
+  ends = coasted(plan, 60)
+  lowest_km = ends[ends.size - 1].average_km
+  plan.band = Band { floor_km: lowest_km + 0.001, ceiling_km: 310.0 }
+  expect closed_after(plan, ends[0].at).schedule.pairs.size == 1
+
+  plan.band = Band { floor_km: lowest_km - 0.001, ceiling_km: 310.0 }
+  expect closed_after(plan, ends[0].at).schedule.pairs.is_empty()
+}
+
+// 272 mg pays for 10 m as far down as 290 km, and 274 mg as far down as 270 km.
+test "the look ahead finds nothing if the fuel would run out first" {
+  var plan = parse(short_mission)
+  first = coasted(plan, 1)[0]
+  plan.band = Band { floor_km: 270.0, ceiling_km: 310.0 }
+  plan.craft = Craft { ..plan.craft, fuel_kg: 1, reserve_kg: 0.999726 }
+  expect closed_after(plan, first.at).schedule.pairs.size == 1
+
+  plan.craft = Craft { ..plan.craft, reserve_kg: 0.999728 }
+  expect closed_after(plan, first.at).schedule.pairs.is_empty()
+  expect closed_after(
+    Mission { ..plan, band: parse(short_mission).band },
+    first.at,
+  ).schedule.pairs.size == 1
+}
+
+type Minute = Int where 0 <= it <= 4 * 24 * 60
+type Perigee = Int where 280 <= it <= 1000
+type Ovality = Int where 0 <= it <= 1000
+type Degrees = Int where 0 <= it <= 180
+type Meters = Int where 1 <= it <= 100
+type Scale = Int where 0 <= it <= 2
+type Grams = Int where 0 <= it <= 2000
+
+// The orbit starts in the middle of a band that's from 1 m to 10 km wide.
+data Sketch {
+  perigee: Perigee,
+  ovality: Ovality,
+  inclination: Degrees,
+  half_argument: Degrees,
+  width: Meters,
+  scale: Scale,
+  usable: Grams,
+}
+
+fn Sketch.mission(self) -> Mission {
+  var plan = parse(oval_mission(0.0, 1000.0, 1001.0))
+  plan.craft = Craft { ..plan.craft, fuel_kg: 1 + Kg.units(1000 * @usable), area_m2: 15.0 }
+  plan.orbit = Elements {
+    perigee_km: F64(@perigee),
+    apogee_km: F64(@perigee + @ovality),
+    inclination_deg: F64(@inclination),
+    argument_of_perigee_deg: F64(2 * @half_argument),
+  }
+
+  (middle_km, half_km) =
+    (coasted(plan, 1)[0].average_km, F64(@width * Int(10).pow(@scale)) / 2000.0)
+  plan.band = Band { floor_km: middle_km - half_km, ceiling_km: middle_km + half_km }
+  plan
+}
+
+test "with nothing forbidden, the option changes nothing" (sketch: Sketch, case: Case) {
+  plan = sketch.mission()
+  end = plan.start + 5 * day
+  (ahead, usual) = (forecast(ahead_of(plan, []), case, end), forecast(plan, case, end))
+  expect ahead.schedule.pairs == usual.schedule.pairs and ahead.waits.is_empty()
+  expect ahead.headroom_km == usual.headroom_km and ahead.averages == usual.averages
+  expect ahead.shortage == usual.shortage and ahead.reentry == usual.reentry
+}
+
+// Flies the listed pairs again, so it needn't trust the forecast's own averages.
+test "an early pair is needed, and keeps clear of the reserve, the periods and the ceiling" (
+  sketch: Sketch,
+  case: Case,
+  closed: List<(Minute, Minute)>,
+) {
+  sample = sketch.mission()
+  periods = closed.map(((minute, length)) => Period {
+    from: sample.start + 60 * minute,
+    to: sample.start + 60 * (minute + length),
+  })
+
+  plan = ahead_of(sample, periods)
+  end = plan.start + 8 * day
+  pairs = forecast(plan, case, end + day).schedule.pairs
+  var flight = launched(plan, case), flown = 0
+  while flight.now < end {
+    revolution = flight.fly_revolution() catch _ { break }
+    expect flown == 0 or revolution.average_km <= plan.band.ceiling_km
+    pair = pairs.get(flown) else continue
+    if pair.average_km != revolution.average_km { continue }
+
+    if pair.averts_wait_at is some(at) {
+      expect pair.first.at == flight.now
+      var without = copy flight, average_km = revolution.average_km
+      while without.now < at { average_km = without.fly_revolution().average_km }
+      expect without.now == at and average_km < plan.band.floor_km
+      expect periods.any(period => period.from <= at + 3600 and at <= period.to)
+    } else {
+      expect revolution.average_km < plan.band.floor_km
+    }
+
+    for burn in [pair.first, pair.second] {
+      expect not periods.any(period => period.from <= burn.at <= period.to)
+    }
+
+    flight.fly_pair(pair)
+    flown += 1
+    expect flight.mass_kg >= plan.craft.dry_mass_kg + plan.craft.reserve_kg
+  }
+
+  expect pairs[flown..].all(pair => pair.first.at > end)
+}
