@@ -16,6 +16,9 @@ pub fn early_pair(
   revolution: Revolution,
   flight: Flight,
 ) -> Pair? {
+  // Looking ahead flies each revolution twice, which is no use once the last period is over.
+  if mission.forbidden.all(period => period.to <= flight.now) { return none }
+
   pair = try chance(mission, headroom_km, revolution, flight)
   Pair { ..pair, averts_wait_at: try wait_ahead(mission, headroom_km, flight) }
 }

@@ -38,13 +38,17 @@ awk 'BEGIN {
   print "]}"
 }' > busy.json
 "$PROGRAM" busy.json --until 2037-01-01 > out
-awk '
-  /^In / { previous = "" }
-  $2 ~ /Z$/ {
-    burns++
-    is_forbidden = substr($2, 9, 2) + 0 <= 28 && substr($2, 15, 2) + 0 < 40
-    if (is_forbidden || $2 <= previous || $NF < 5) { print "breaks a rule: " $0; broken = 1 }
-    previous = $2
-  }
-  END { exit broken || burns < 5000 || burns % 2 }
-' out
+"$PROGRAM" busy.json --until 2037-01-01 --lift-ahead > ahead
+for report in out ahead; do
+  awk '
+    /^In / { previous = "" }
+    $2 ~ /Z$/ {
+      burns++
+      is_forbidden = substr($2, 9, 2) + 0 <= 28 && substr($2, 15, 2) + 0 < 40
+      if (is_forbidden || $2 <= previous || $NF < 5) { print "breaks a rule: " $0; broken = 1 }
+      previous = $2
+    }
+    END { exit broken || burns < 5000 || burns % 2 }
+  ' $report
+done
+[ "$(grep -c '^Pair [0-9]* is early' ahead)" -gt 1000 ]
