@@ -1,8 +1,8 @@
 // Sees where a forbidden period gets in the way of a lift, and plans an early pair ahead of it.
 //
 // Each function takes a flight, and the revolution that it has just ended.
-import ./flight { Flight, Revolution }
-import ./forbidden { earliest_start }
+import ./flight { Flight, Revolution, after_revolution }
+import ./forbidden { earliest_start, is_allowed }
 import ./lift { has_room, plan_affordable_lift }
 import ./mission { Mission }
 import ./schedule { Pair }
@@ -16,6 +16,8 @@ pub fn early_pair(
   revolution: Revolution,
   flight: Flight,
 ) -> Pair? {
+  claim identical(result, pair_to_fly_early(mission, headroom_km, revolution, flight))
+
   // Looking ahead flies each revolution twice, which is no use once the last period is over.
   if mission.forbidden.all(period => period.to <= flight.now) { return none }
 
@@ -26,8 +28,13 @@ pub fn early_pair(
 // Coasts on, and returns when the next lift falls due if it has to wait and no chance comes first.
 // Since it stops at a chance, the look aheads between two pairs never fly the same stretch twice.
 fn wait_ahead(mission: Mission, headroom_km: F64, flight: Flight) -> Int? {
+  claim result == next_wait(mission, headroom_km, flight, flight.now + 365 * 24 * 3600)
+
   var later = copy flight
   loop {
+    invariant next_wait(mission, headroom_km, later, flight.now + look_ahead_seconds)
+      == next_wait(mission, headroom_km, flight, flight.now + look_ahead_seconds)
+
     revolution = later.fly_revolution() catch _ { return none }
     if later.now > flight.now + look_ahead_seconds { return none }
     if revolution.average_km < mission.band.trigger_km(headroom_km) {
@@ -40,6 +47,9 @@ fn wait_ahead(mission: Mission, headroom_km: F64, flight: Flight) -> Int? {
 
 // Returns the revolution's pair if it climbs at least 10 m, is paid for and can start at once.
 fn chance(mission: Mission, headroom_km: F64, revolution: Revolution, flight: Flight) -> Pair? {
+  claim (result is not none) == is_chance(mission, headroom_km, revolution, flight)
+  claim result is none or identical(result, pair_for(mission, headroom_km, revolution, flight))
+
   if not has_room(revolution, mission.band, headroom_km) { return none }
 
   pair = try pair_for(mission, headroom_km, revolution, flight)
@@ -53,17 +63,84 @@ pub fn has_to_wait(
   revolution: Revolution,
   flight: Flight,
 ) -> Bool {
+  claim result == is_blocked(mission, headroom_km, revolution, flight)
+
   revolution.average_km < mission.band.trigger_km(headroom_km)
     and pair_for(mission, headroom_km, revolution, flight) is some(pair)
     and not can_start(mission, pair)
 }
 
-fn pair_for(mission: Mission, headroom_km: F64, revolution: Revolution, flight: Flight) -> Pair? {
+pub fn pair_for(
+  mission: Mission,
+  headroom_km: F64,
+  revolution: Revolution,
+  flight: Flight,
+) -> Pair? {
   Mission { band, craft, .. } = mission
   usable_kg = flight.mass_kg - craft.dry_mass_kg - craft.reserve_kg
   plan_affordable_lift(revolution, band, craft, flight.mass_kg, flight.now, headroom_km, usable_kg)
 }
 
 fn can_start(mission: Mission, pair: Pair) -> Bool {
+  claim result == is_clear(mission, pair)
+
   earliest_start(mission.forbidden, pair.first.at, pair.first.at, pair.coast_seconds()) is not none
+}
+
+// What the claims mean.
+
+pub spec fn is_clear(mission: Mission, pair: Pair) -> Bool {
+  is_allowed(mission.forbidden, pair.first.at) and is_allowed(mission.forbidden, pair.second.at)
+}
+
+pub spec fn is_chance(
+  mission: Mission,
+  headroom_km: F64,
+  revolution: Revolution,
+  flight: Flight,
+) -> Bool {
+  0.9 * (mission.band.ceiling_km - headroom_km - revolution.average_km) >= 0.01
+    and pair_for(mission, headroom_km, revolution, flight) is some(pair)
+    and is_clear(mission, pair)
+}
+
+// A lift is due, and has to wait.
+pub spec fn is_blocked(
+  mission: Mission,
+  headroom_km: F64,
+  revolution: Revolution,
+  flight: Flight,
+) -> Bool {
+  revolution.average_km < mission.band.trigger_km(headroom_km)
+    and pair_for(mission, headroom_km, revolution, flight) is some(pair)
+    and not is_clear(mission, pair)
+}
+
+// When a coasting craft's next lift falls due, if that's by `latest`, it has to wait, and neither a
+// chance nor reentry comes first.
+pub spec fn next_wait(mission: Mission, headroom_km: F64, flight: Flight, latest: Int) -> Int? {
+  decreases latest - flight.now
+  claim if result is some(at) {
+    flight.now < at <= latest and any period in mission.forbidden { at <= period.to }
+  }
+
+  (revolution, later) = try after_revolution(flight)
+  if later.now > latest { return none }
+  if is_blocked(mission, headroom_km, revolution, later) { return later.now }
+  if revolution.average_km < mission.band.trigger_km(headroom_km) { return none }
+  if is_chance(mission, headroom_km, revolution, later) { return none }
+
+  next_wait(mission, headroom_km, later, latest)
+}
+
+pub spec fn pair_to_fly_early(
+  mission: Mission,
+  headroom_km: F64,
+  revolution: Revolution,
+  flight: Flight,
+) -> Pair? {
+  if not is_chance(mission, headroom_km, revolution, flight) { return none }
+
+  at = try next_wait(mission, headroom_km, flight, flight.now + 365 * 24 * 3600)
+  Pair { ..try pair_for(mission, headroom_km, revolution, flight), averts_wait_at: at }
 }

@@ -50,6 +50,13 @@ pub fn Flight.fly_revolution(edit self) -> Revolution {
   }
 }
 
+// Flies a copy of the flight once round, for claims. Returns none if the craft reenters.
+pub fn after_revolution(flight: Flight) -> (Revolution, Flight)? {
+  var later = flight
+  revolution = later.fly_revolution() catch _ { return none }
+  (revolution, later)
+}
+
 // Flies on to each of the burns, and fires it.
 pub fn Flight.fly_pair(edit self, pair: Pair) {
   proved require @now <= pair.first.at

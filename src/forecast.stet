@@ -1,7 +1,7 @@
 // Flies a mission under one case of the atmosphere, lifting the orbit whenever it sinks.
-import ./ahead { early_pair, has_to_wait }
+import ./ahead { early_pair, has_to_wait, pair_to_fly_early }
 import ./craft { Kg }
-import ./flight { Conditions, Flight, Revolution }
+import ./flight { Conditions, Flight, Revolution, after_revolution }
 import ./forbidden { earliest_start, is_allowed }
 import ./lift { Band, is_highest, pays_for_10_m, plan_last_lift, plan_lift }
 import ./mission { Case, Mission }

@@ -66,21 +66,24 @@ pub fn plan_affordable_lift(
   headroom_km: F64,
   usable_kg: Kg,
 ) -> Pair? {
-  usual = usual_lift(revolution, band, craft, mass_kg, start, headroom_km)
+  spec wanted =
+    hohmann(revolution, craft, mass_kg, start, aim_km(revolution, band, headroom_km, 0.0))
+  claim if wanted.fuel_kg() <= usable_kg {
+    identical(result, some(wanted))
+  } else if result is some(pair) {
+    is_highest(revolution, craft, mass_kg, start, usable_kg, pair)
+  } else {
+    not pays_for_10_m(revolution, craft, mass_kg, start, usable_kg)
+  }
+
+  claim if result is some(pair) {
+    pair.fuel_kg() <= usable_kg and is_worked_out(revolution, craft, mass_kg, start, pair)
+  }
+
+  usual = hohmann(revolution, craft, mass_kg, start, aim_km(revolution, band, headroom_km, 0.0))
   if usual.fuel_kg() <= usable_kg { return usual }
 
   plan_last_lift(revolution, band, craft, mass_kg, start, headroom_km, usable_kg)
-}
-
-fn usual_lift(
-  revolution: Revolution,
-  band: Band,
-  craft: Craft,
-  mass_kg: Kg,
-  start: Int,
-  headroom_km: F64,
-) -> Pair {
-  hohmann(revolution, craft, mass_kg, start, aim_km(revolution, band, headroom_km, 0.0))
 }
 
 // Returns the transfer that climbs highest on `usable_kg`, which is too little for the usual lift.
@@ -94,8 +97,13 @@ pub fn plan_last_lift(
   headroom_km: F64,
   usable_kg: Kg,
 ) -> Pair? {
-  proved require usual_lift(revolution, band, craft, mass_kg, start, headroom_km).fuel_kg()
-    > usable_kg
+  proved require hohmann(
+    revolution,
+    craft,
+    mass_kg,
+    start,
+    aim_km(revolution, band, headroom_km, 0.0),
+  ).fuel_kg() > usable_kg
   claim (result is not none) == pays_for_10_m(revolution, craft, mass_kg, start, usable_kg)
   claim if result is some(pair) {
     pair.fuel_kg() <= usable_kg and is_highest(revolution, craft, mass_kg, start, usable_kg, pair)
@@ -111,6 +119,7 @@ pub fn plan_last_lift(
   while too_far_km - reached_km > search_width_km {
     invariant identical(best, hohmann(revolution, craft, mass_kg, start, reached_km))
     invariant best.fuel_kg() <= usable_kg
+    invariant is_worked_out(revolution, craft, mass_kg, start, best)
     invariant not (reached_km < earth.radius_km + revolution.average_km + least_climb_km)
     invariant hohmann(revolution, craft, mass_kg, start, too_far_km).fuel_kg() > usable_kg
 
@@ -191,6 +200,8 @@ fn usual_climb_km(revolution: Revolution, band: Band, headroom_km: F64) -> F64 {
 // Two nearly equal burns, half an orbit apart, leave the orbit's shape as it was. So the pair can
 // begin at any point of the orbit.
 fn hohmann(revolution: Revolution, craft: Craft, mass_kg: Kg, start: Int, to: F64) -> Pair {
+  claim is_worked_out(revolution, craft, mass_kg, start, result)
+
   average_km = revolution.average_km
   from = earth.radius_km + average_km
   transfer = (from + to) / 2.0

@@ -9,8 +9,16 @@ pub spec fn is_safe(mission: Mission, end: Int, outlook: Forecast) -> Bool {
   is_own =
     schedule.loaded_kg == mission.craft.fuel_kg and schedule.reserve_kg == mission.craft.reserve_kg
 
-  // Only a whole revolution's average below the floor leads to a pair.
-  are_called_for = every pair in schedule.pairs { pair.average_km < mission.band.floor_km }
+  // Only a whole revolution's average below the floor leads to a pair, unless the pair is early.
+  // That takes the option, and a period that's still to end. lifts_when_due says what else it
+  // takes.
+  are_called_for = every pair in schedule.pairs {
+    if pair.averts_wait_at is some(at) {
+      mission.lifts_ahead and any period in mission.forbidden { pair.first.at < at <= period.to }
+    } else {
+      pair.average_km < mission.band.floor_km
+    }
+  }
 
   // No burn falls in a forbidden period.
   are_allowed = every pair in schedule.pairs {
@@ -83,7 +91,7 @@ spec fn listed_pair(lap: Lap, end: Int) -> Pair? {
 }
 
 // Until the fuel runs out, every lap that's too low can pay for its usual pair or a last pair, and
-// gets it if it can.
+// gets it if it can. No other lap gets a pair, unless it's an early one.
 pub spec fn lifts_when_due(mission: Mission, outlook: Forecast) -> Bool {
   every lap in outlook.laps {
     if has_fuel(outlook, lap) and is_due(mission, outlook.headroom_km, lap) {
@@ -93,6 +101,8 @@ pub spec fn lifts_when_due(mission: Mission, outlook: Forecast) -> Bool {
         } else {
           spends_the_rest(mission, lap)
         }
+    } else if has_fuel(outlook, lap) and mission.lifts_ahead {
+      lifts_early(mission, outlook.headroom_km, lap)
     } else {
       lap.pair is none
     }
@@ -169,6 +179,17 @@ spec fn spends_the_rest(mission: Mission, lap: Lap) -> Bool {
   }
 }
 
+// An early pair is flown at once and as it is, unless the craft would reenter before its second
+// burn.
+spec fn lifts_early(mission: Mission, headroom_km: F64, lap: Lap) -> Bool {
+  if pair_to_fly_early(mission, headroom_km, lap.revolution, lap.ended) is some(pair)
+      and after_pair(lap.ended, pair) is not none {
+    identical(lap.pair, some(pair))
+  } else {
+    lap.pair is none
+  }
+}
+
 // The usual pair only gives way if it would leave the orbit too low, and only to a lift that starts
 // at its own first chance and puts the next average in the band.
 pub spec fn may_replace(
@@ -232,12 +253,6 @@ spec fn goes_over_next(mission: Mission, case: Case, outlook: Forecast) -> Bool 
 
 fn at_first_chance(mission: Mission, now: Int, lift: Pair) -> Pair? {
   lift.moved_to(try earliest_start(mission.forbidden, now, now + 3 * 3600, lift.coast_seconds()))
-}
-
-fn after_revolution(flight: Flight) -> (Revolution, Flight)? {
-  var later = flight
-  revolution = later.fly_revolution() catch _ { return none }
-  (revolution, later)
 }
 
 fn reentry_in_revolution(flight: Flight) -> Int? {
