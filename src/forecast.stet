@@ -1,5 +1,7 @@
 // Flies a mission under one case of the atmosphere, lifting the orbit whenever it sinks.
-import ./ahead { early_pair, has_to_wait, pair_to_fly_early }
+import ./ahead {
+  early_pair, has_to_wait, is_blocked, is_chance, is_clear, next_wait, pair_for, pair_to_fly_early,
+}
 import ./craft { Kg }
 import ./flight { Conditions, Flight, Revolution, after_revolution }
 import ./forbidden { earliest_start, is_allowed }
@@ -7,7 +9,7 @@ import ./lift { Band, is_highest, pays_for_10_m, plan_last_lift, plan_lift }
 import ./mission { Case, Mission }
 import ./schedule { Pair, Schedule }
 
-part promises
+part promises, waiting
 
 // How long a planned pair may wait for a forbidden period. After a longer wait, it's planned again
 // from a newer average. This is longer than any low orbit's revolution, so no chance is missed.
@@ -52,6 +54,7 @@ pub fn forecast(mission: Mission, case: Case, end: Int) -> Forecast {
   claim runs_out_when_due(mission, result)
   claim gets_lighter(mission, result.laps)
   claim stays_under_ceiling(mission, result.laps)
+  claim if mission.lifts_ahead { only_waits_if_it_must(mission, result) }
 
   // There's only headroom if the average goes over the ceiling with none, and with one step less.
   claim result.headroom_km == 0.0 or attempt(mission, case, end, 0.0).went_over
@@ -63,7 +66,11 @@ pub fn forecast(mission: Mission, case: Case, end: Int) -> Forecast {
   var headroom_km = 0.0
   loop {
     tried = attempt(mission, case, end, headroom_km)
-    if not tried.went_over { return tried.outlook }
+    if not tried.went_over {
+      proof no_chance_is_missed(mission, case, end, tried.outlook)
+      return tried.outlook
+    }
+
     headroom_km = more_headroom(mission.band, headroom_km)
   }
 }
@@ -80,6 +87,7 @@ fn attempt(mission: Mission, case: Case, end: Int, headroom_km: F64) -> Attempt 
   claim is_unbroken(mission, case, end, result.outlook.laps)
   claim lists_what_was_flown(end, result.outlook)
   claim lifts_when_due(mission, result.outlook)
+  claim starts_if_clear(mission, result.outlook)
   claim runs_out_when_due(mission, result.outlook)
   claim gets_lighter(mission, result.outlook.laps)
   claim stays_under_ceiling(mission, result.outlook.laps)
@@ -97,7 +105,12 @@ fn attempt(mission: Mission, case: Case, end: Int, headroom_km: F64) -> Attempt 
     invariant every lap in outlook.laps { lap.ended.now <= flight.now }
     invariant if outlook.shortage is some(shortage) { shortage.at <= flight.now }
     invariant identical(flight, left_off(mission, case, outlook.laps, outlook.laps.size))
+    invariant every booked in outlook.schedule.pairs {
+      is_called_for(mission, booked) and is_clear(mission, booked)
+    }
+
     invariant lifts_when_due(mission, outlook)
+    invariant starts_if_clear(mission, outlook)
     invariant runs_out_when_due(mission, outlook)
     invariant flight.mass_kg
       == mission.craft.dry_mass_kg + mission.craft.fuel_kg - outlook.laps.sum(done => used_kg(done))
@@ -131,6 +144,9 @@ fn Forecast.tend(
   revolution: Revolution,
   edit flight: Flight,
 ) -> Pair? {
+  claim flight.mass_kg == old flight.mass_kg - if result is some(pair) { cost_kg(pair) } else { 0 }
+  claim if result is some(pair) { is_called_for(mission, pair) and is_clear(mission, pair) }
+
   // A shortage ends the upkeep for good.
   if @shortage is not none { return none }
 

@@ -9,16 +9,7 @@ pub spec fn is_safe(mission: Mission, end: Int, outlook: Forecast) -> Bool {
   is_own =
     schedule.loaded_kg == mission.craft.fuel_kg and schedule.reserve_kg == mission.craft.reserve_kg
 
-  // Only a whole revolution's average below the floor leads to a pair, unless the pair is early.
-  // That takes the option, and a period that's still to end. lifts_when_due says what else it
-  // takes.
-  are_called_for = every pair in schedule.pairs {
-    if pair.averts_wait_at is some(at) {
-      mission.lifts_ahead and any period in mission.forbidden { pair.first.at < at <= period.to }
-    } else {
-      pair.average_km < mission.band.floor_km
-    }
-  }
+  are_called_for = every pair in schedule.pairs { is_called_for(mission, pair) }
 
   // No burn falls in a forbidden period.
   are_allowed = every pair in schedule.pairs {
@@ -38,6 +29,13 @@ pub spec fn is_safe(mission: Mission, end: Int, outlook: Forecast) -> Bool {
   }
 
   is_own and are_called_for and are_allowed and are_in_flight and is_short
+}
+
+// Only a whole revolution's average below the floor leads to a pair, unless the pair is early. That
+// takes the option, and a period that's still to end. lifts_when_due says what else it takes.
+spec fn is_called_for(mission: Mission, pair: Pair) -> Bool {
+  at = pair.averts_wait_at else return pair.average_km < mission.band.floor_km
+  mission.lifts_ahead and any period in mission.forbidden { pair.first.at < at <= period.to }
 }
 
 // One revolution, and what was done about it. Only proofs keep these.
@@ -188,6 +186,48 @@ spec fn lifts_early(mission: Mission, headroom_km: F64, lap: Lap) -> Bool {
   } else {
     lap.pair is none
   }
+}
+
+// If a lift has to wait within 365 days of a chance, then a pair was flown at or since that chance,
+// or it wasn't the last one. The one excuse is a pair that the craft wouldn't have lived to finish.
+pub spec fn only_waits_if_it_must(mission: Mission, outlook: Forecast) -> Bool {
+  every wait in 0..outlook.laps.size {
+    every chance in 0..wait { not is_missed(mission, outlook, chance, wait) }
+  }
+}
+
+spec fn is_missed(mission: Mission, outlook: Forecast, chance: Int, wait: Int) -> Bool {
+  laps = outlook.laps
+  coasts_into_wait(mission, outlook, chance, wait)
+    and is_chance(mission, outlook.headroom_km, laps[chance].revolution, laps[chance].ended)
+    and laps[wait].ended.now - laps[chance].ended.now <= 365 * 24 * 3600
+}
+
+// From one lap to a later one whose lift has to wait, there's no pair and no further chance.
+spec fn coasts_into_wait(mission: Mission, outlook: Forecast, from: Int, wait: Int) -> Bool {
+  (laps, headroom_km) = (outlook.laps, outlook.headroom_km)
+  if not (0 <= from < wait < laps.size) { return false }
+
+  is_idle = every at in from..wait {
+    laps[at].pair is none and not is_doomed(mission, headroom_km, laps[at])
+  }
+
+  is_closed = every at in from + 1..wait {
+    not is_chance(mission, headroom_km, laps[at].revolution, laps[at].ended)
+  }
+
+  is_idle
+    and is_closed
+    and has_fuel(outlook, laps[wait])
+    and is_blocked(mission, headroom_km, laps[wait].revolution, laps[wait].ended)
+}
+
+// The lap's pair could start at once, but the craft would reenter before its second burn.
+spec fn is_doomed(mission: Mission, headroom_km: F64, lap: Lap) -> Bool {
+  (is_due(mission, headroom_km, lap) or is_chance(mission, headroom_km, lap.revolution, lap.ended))
+    and pair_for(mission, headroom_km, lap.revolution, lap.ended) is some(pair)
+    and is_clear(mission, pair)
+    and after_pair(lap.ended, pair) is none
 }
 
 // The usual pair only gives way if it would leave the orbit too low, and only to a lift that starts

@@ -1,0 +1,60 @@
+// The proof that, with --lift-ahead, no lift has to wait for want of an early pair.
+part of forecast
+
+// Until the fuel runs out, a lift that's due and doesn't have to wait is flown, and so is the pair
+// of a chance from which the look ahead finds a wait.
+spec fn starts_if_clear(mission: Mission, outlook: Forecast) -> Bool {
+  every lap in outlook.laps {
+    if has_fuel(outlook, lap) and should_start(mission, outlook.headroom_km, lap) {
+      lap.pair is not none or is_doomed(mission, outlook.headroom_km, lap)
+    }
+  }
+}
+
+spec fn should_start(mission: Mission, headroom_km: F64, lap: Lap) -> Bool {
+  if is_due(mission, headroom_km, lap) {
+    not is_blocked(mission, headroom_km, lap.revolution, lap.ended)
+  } else {
+    mission.lifts_ahead
+      and pair_to_fly_early(mission, headroom_km, lap.revolution, lap.ended) is not none
+  }
+}
+
+proof fn no_chance_is_missed(mission: Mission, case: Case, end: Int, outlook: Forecast) {
+  require is_unbroken(mission, case, end, outlook.laps) and starts_if_clear(mission, outlook)
+  claim if mission.lifts_ahead { only_waits_if_it_must(mission, outlook) }
+
+  if not mission.lifts_ahead { return }
+  prove every wait in 0..outlook.laps.size {
+    every chance in 0..wait { not is_missed(mission, outlook, chance, wait) }
+  } by {
+    if is_missed(mission, outlook, chance, wait) {
+      latest = outlook.laps[chance].ended.now + 365 * 24 * 3600
+      sees_the_wait(mission, case, end, outlook, chance, wait, latest)
+    }
+  }
+}
+
+// With no pair between two laps, the look ahead from the first flies just what the craft does.
+proof fn sees_the_wait(
+  mission: Mission,
+  case: Case,
+  end: Int,
+  outlook: Forecast,
+  from: Int,
+  wait: Int,
+  latest: Int,
+) {
+  require is_unbroken(mission, case, end, outlook.laps) and starts_if_clear(mission, outlook)
+  require coasts_into_wait(mission, outlook, from, wait) and outlook.laps[wait].ended.now <= latest
+  decreases wait - from
+  claim outlook.laps[from].ended.now < outlook.laps[wait].ended.now
+  claim next_wait(mission, outlook.headroom_km, outlook.laps[from].ended, latest) is not none
+
+  laps = outlook.laps
+  prove goes_on_from(laps[from].resumed, laps[from + 1])
+  prove goes_on_from(left_off(mission, case, laps, from), laps[from])
+  if from + 1 < wait {
+    sees_the_wait(mission, case, end, outlook, from + 1, wait, latest)
+  }
+}
