@@ -51,9 +51,6 @@ proof fn sees_the_wait(
   claim outlook.laps[from].ended.now < outlook.laps[wait].ended.now
   claim next_wait(mission, outlook.headroom_km, outlook.laps[from].ended, latest) is not none
 
-  laps = outlook.laps
-  prove goes_on_from(laps[from].resumed, laps[from + 1])
-  prove goes_on_from(left_off(mission, case, laps, from), laps[from])
   if from + 1 < wait {
     sees_the_wait(mission, case, end, outlook, from + 1, wait, latest)
   }
