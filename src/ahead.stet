@@ -3,7 +3,7 @@
 // Each function takes a flight, and the revolution that it has just ended.
 import ./flight { Flight, Revolution, after_revolution }
 import ./forbidden { earliest_start, is_allowed }
-import ./lift { has_room, plan_affordable_lift }
+import ./lift { has_room, pays_for_10_m, plan_affordable_lift }
 import ./mission { Mission }
 import ./schedule { Pair }
 
@@ -70,12 +70,26 @@ pub fn has_to_wait(
     and not can_start(mission, pair)
 }
 
+// Returns the usual pair from this revolution, or a last pair if that would touch the reserve.
 pub fn pair_for(
   mission: Mission,
   headroom_km: F64,
   revolution: Revolution,
   flight: Flight,
 ) -> Pair? {
+  spec kept_kg = mission.craft.dry_mass_kg + mission.craft.reserve_kg
+  claim if result is some(pair) {
+    pair.first.at == flight.now and flight.mass_kg - pair.fuel_kg() >= kept_kg
+  } else {
+    not pays_for_10_m(
+      revolution,
+      mission.craft,
+      flight.mass_kg,
+      flight.now,
+      flight.mass_kg - kept_kg,
+    )
+  }
+
   Mission { band, craft, .. } = mission
   usable_kg = flight.mass_kg - craft.dry_mass_kg - craft.reserve_kg
   plan_affordable_lift(revolution, band, craft, flight.mass_kg, flight.now, headroom_km, usable_kg)

@@ -97,7 +97,7 @@ pub spec fn lifts_when_due(mission: Mission, outlook: Forecast) -> Bool {
         and if cost_kg(lift) <= spare_kg(mission, lap) {
           takes_first_chance(mission, outlook.headroom_km, lap, lift)
         } else {
-          spends_the_rest(mission, lap)
+          spends_the_rest(mission, outlook.headroom_km, lap)
         }
     } else if has_fuel(outlook, lap) and mission.lifts_ahead {
       lifts_early(mission, outlook.headroom_km, lap)
@@ -163,18 +163,17 @@ spec fn takes_first_chance(mission: Mission, headroom_km: F64, lap: Lap, lift: P
 
 // A last pair climbs as high as the spare fuel allows. It has the same two excuses, and is never
 // swapped for another.
-spec fn spends_the_rest(mission: Mission, lap: Lap) -> Bool {
+spec fn spends_the_rest(mission: Mission, headroom_km: F64, lap: Lap) -> Bool {
   (flight, usable_kg) = (lap.ended, spare_kg(mission, lap))
-  any last: Pair {
-    cost_kg(last) <= usable_kg
-      and is_highest(lap.revolution, mission.craft, flight.mass_kg, flight.now, usable_kg, last)
-      and if at_first_chance(mission, flight.now, last) is some(pair)
-          and after_pair(flight, pair) is not none {
-            identical(lap.pair, some(pair))
-          } else {
-            lap.pair is none
-          }
-  }
+  last = pair_for(mission, headroom_km, lap.revolution, flight) else return false
+  cost_kg(last) <= usable_kg
+    and is_highest(lap.revolution, mission.craft, flight.mass_kg, flight.now, usable_kg, last)
+    and if at_first_chance(mission, flight.now, last) is some(pair)
+        and after_pair(flight, pair) is not none {
+          identical(lap.pair, some(pair))
+        } else {
+          lap.pair is none
+        }
 }
 
 // An early pair is flown at once and as it is, unless the craft would reenter before its second
