@@ -2,8 +2,8 @@
 
 ## Open questions about the spec
 - **Should an early pair be flown if the craft would reenter before its second burn?** No pair is
-  started then, early or due. So a craft whose perigee grazes the reentry altitude can pass up a
-  chance, and a later lift can have to wait. That's the one exception to rule 12.
+  started then, early or due. So a craft whose perigee grazes the reentry altitude could pass up a
+  chance, and a later lift have to wait. That's the one exception to rule 12.
 
 ## Rules that must always hold
 1. Ordinary wobble never triggers a burn. Only a whole revolution's average below the band does:

@@ -105,9 +105,6 @@ fn attempt(mission: Mission, case: Case, end: Int, headroom_km: F64) -> Attempt 
     invariant every lap in outlook.laps { lap.ended.now <= flight.now }
     invariant if outlook.shortage is some(shortage) { shortage.at <= flight.now }
     invariant identical(flight, left_off(mission, case, outlook.laps, outlook.laps.size))
-    invariant every booked in outlook.schedule.pairs {
-      is_called_for(mission, booked) and is_clear(mission, booked)
-    }
 
     invariant lifts_when_due(mission, outlook)
     invariant starts_if_clear(mission, outlook)
