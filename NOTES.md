@@ -1,9 +1,9 @@
 # Notes
 
 ## Open questions about the spec
-- **Should an early pair be flown if the craft would reenter before its second burn?** No pair is
-  started then, early or due. So a craft whose perigee grazes the reentry altitude could pass up a
-  chance, and a later lift have to wait. That's the one exception to rule 12.
+- **What should a lift do if going all the way to `aim_km` would take the average over the ceiling?**
+  That can happen at once with an aim on or near the ceiling, or later by drift. Rule 7 wins: the case
+  gets headroom, and its lifts go to the lowered ceiling if that's under the aim.
 
 ## Rules that must always hold
 1. Ordinary wobble never triggers a burn. Only a whole revolution's average below the band does:
@@ -25,11 +25,14 @@
 11. A last pair is paid for in full without touching the reserve, and neither of its burns is in a
     forbidden period.
 12. With `--lift-ahead`, a lift only has to wait if a pair was flown at or since the last chance
-    before it, or there was no chance for 365 days.
+    before it, or there was no chance for 365 days. The one exception is a pair that isn't started
+    because the craft would reenter before its second burn.
 13. A pair is only early if, without it, a whole revolution's average would call for a lift that has
     to wait. So with nothing forbidden, `--lift-ahead` changes nothing.
 14. An early pair never touches the reserve, burns in a forbidden period, or takes the average over
     the ceiling.
+15. Being under the aim never makes a lift due. That takes a whole revolution's average below the floor.
+16. A mission without `aim_km` gets the same answers as before there was one, and as fast.
 
 ## Other rules
 - Engine efficiency is the specific impulse, in seconds, and a burn is an instant. That suits a
@@ -40,6 +43,8 @@
   wait either, so the orbit can sink for up to three hours more than the lowest average shows.
 - The orbit dips under the floor before each lift, since that's what triggers it. With nothing
   forbidden, the dip is up to what one revolution loses, which in thick air is kilometers.
+- An `aim_km` of `null` is the same as none.
+- A lift that's due goes to the aim even if that's a climb of less than 10 m.
 - The search for a larger pair first adds what the usual one lacks to reach the middle of the band. It
   adds at most twice that, and makes up to 30 tries, halving its range each time. If none reaches the
   band, the usual pair is flown.
@@ -51,6 +56,8 @@
   start, with headroom under the ceiling. That's a tenth of the band's width or 10 m, whichever is
   more, doubled until it's enough. Headroom beyond half the width also puts lifts off until the
   average is that much further down. So a later `--until` can change such a mission's earlier burns.
+- With an aim, the revolution that the end of the forecast cuts through is held under the ceiling too,
+  so that the last listed pair can't overshoot unseen.
 - A last pair or an early pair can bring headroom about, and so change the pairs before it.
 - A case that has headroom and lists no pair says that no lift is made, and doesn't give the headroom.
 - A forbidden period may lie between the two burns of a pair. Periods may overlap, in any order.
@@ -64,8 +71,8 @@
 - A wait goes on until the next pair even if the average drifts back into the band. It gets its line
   even if the end of the forecast cuts that pair off.
 - The fuel can run out during a forbidden period, but only if it wouldn't pay for 10 m.
-- A pair isn't started if the craft would reenter before its second burn, and isn't listed if its
-  second burn is past the end of the forecast.
+- No pair is started, early or due, if the craft would reenter before its second burn. A pair isn't
+  listed if its second burn is past the end of the forecast.
 - Burns fall on whole seconds, and the mission's times are rounded down to one. Leap seconds are
   ignored. Reentry is looked for once a minute.
 - A burn's fuel is rounded up to the milligram.
