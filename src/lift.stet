@@ -7,8 +7,10 @@ import ./orbit { LowAltitude }
 import ./schedule { Burn, Pair }
 
 // Where the average altitude is to be held.
-pub data Band { floor_km: LowAltitude, ceiling_km: LowAltitude }
-  where floor_km < ceiling_km, "floor_km must be below ceiling_km"
+pub data Band { floor_km: LowAltitude, ceiling_km: LowAltitude, aim_km: LowAltitude? = none }
+  where floor_km < ceiling_km, "floor_km must be below ceiling_km",
+    if aim_km is some(km) { floor_km < km <= ceiling_km } else { true },
+    "aim_km must be above floor_km, and at most ceiling_km"
 
 // Returns the average below which a lift is due, if lifts are to keep `headroom_km` clear under the
 // ceiling. That's the floor, unless it would leave a lift less than half the band's width to climb.
@@ -20,8 +22,8 @@ pub fn Band.trigger_km(self, headroom_km: F64) -> F64 {
   if headroom_km > half_width { @floor_km - (headroom_km - half_width) } else { @floor_km }
 }
 
-// How much of the way to the ceiling a lift aims to go. The transfer is worked out for circles, so
-// on a real orbit it's out by up to a few percent, and the rest is room for that.
+// How much of the way to the ceiling a lift goes if the band has no aim. The transfer is worked out
+// for circles, so on a real orbit it's out by up to a few percent, and the rest is room for that.
 const reach = 0.9
 const standard_gravity = 9.80665  // m/s²
 
@@ -47,7 +49,7 @@ pub fn plan_lift(
 
   if not (revolution.average_km < band.trigger_km(headroom_km)) { return none }
 
-  hohmann(revolution, craft, mass_kg, start, aim_km(revolution, band, headroom_km, extra_km))
+  hohmann(revolution, craft, mass_kg, start, target_km(revolution, band, headroom_km, extra_km))
 }
 
 // Whether the usual transfer from this revolution climbs at least 10 m.
@@ -67,7 +69,7 @@ pub fn plan_affordable_lift(
   usable_kg: Kg,
 ) -> Pair? {
   spec wanted =
-    hohmann(revolution, craft, mass_kg, start, aim_km(revolution, band, headroom_km, 0.0))
+    hohmann(revolution, craft, mass_kg, start, target_km(revolution, band, headroom_km, 0.0))
   claim if wanted.fuel_kg() <= usable_kg {
     identical(result, some(wanted))
   } else if result is some(pair) {
@@ -80,7 +82,7 @@ pub fn plan_affordable_lift(
     pair.fuel_kg() <= usable_kg and is_worked_out(revolution, craft, mass_kg, start, pair)
   }
 
-  usual = hohmann(revolution, craft, mass_kg, start, aim_km(revolution, band, headroom_km, 0.0))
+  usual = hohmann(revolution, craft, mass_kg, start, target_km(revolution, band, headroom_km, 0.0))
   if usual.fuel_kg() <= usable_kg { return usual }
 
   plan_last_lift(revolution, band, craft, mass_kg, start, headroom_km, usable_kg)
@@ -102,7 +104,7 @@ pub fn plan_last_lift(
     craft,
     mass_kg,
     start,
-    aim_km(revolution, band, headroom_km, 0.0),
+    target_km(revolution, band, headroom_km, 0.0),
   ).fuel_kg() > usable_kg
   claim (result is not none) == pays_for_10_m(revolution, craft, mass_kg, start, usable_kg)
   claim if result is some(pair) {
@@ -115,7 +117,7 @@ pub fn plan_last_lift(
   var best = hohmann(revolution, craft, mass_kg, start, reached_km)
   if best.fuel_kg() > usable_kg { return none }
 
-  var too_far_km = aim_km(revolution, band, headroom_km, 0.0)
+  var too_far_km = target_km(revolution, band, headroom_km, 0.0)
   while too_far_km - reached_km > search_width_km {
     invariant identical(best, hohmann(revolution, craft, mass_kg, start, reached_km))
     invariant best.fuel_kg() <= usable_kg
@@ -187,12 +189,13 @@ pub spec fn is_highest(
 }
 
 // Returns how far from the Earth's center a lift aims.
-fn aim_km(revolution: Revolution, band: Band, headroom_km: F64, extra_km: F64) -> F64 {
+fn target_km(revolution: Revolution, band: Band, headroom_km: F64, extra_km: F64) -> F64 {
   earth.radius_km + revolution.average_km + usual_climb_km(revolution, band, headroom_km) + extra_km
 }
 
 fn usual_climb_km(revolution: Revolution, band: Band, headroom_km: F64) -> F64 {
-  reach * (band.ceiling_km - headroom_km - revolution.average_km)
+  aim_km = band.aim_km else return reach * (band.ceiling_km - headroom_km - revolution.average_km)
+  aim_km - revolution.average_km
 }
 
 // Returns the transfer from the revolution's average to a circle `to` km from the Earth's center.

@@ -219,6 +219,68 @@ test "an orbit that's above the band as a period begins has to wait for its lift
   })
 }
 
+const no_period = (`{"from": "2027-04-10T00:00:00Z", "to": "2027-04-20T00:00:00Z"}`, "")
+
+test "a lift goes to the aim, and only once the average is below the floor" with scenarios {
+  with_tool(() => {
+    expect run_imager([("410}", `410, "aim_km": 400}`), no_period], "2027-05-15")
+      == printing("aim_imager.txt")
+  })
+}
+
+test "a lift goes all the way to the aim from far below the band" with scenarios {
+  with_tool(() => {
+    changes = [
+      ("410}", `410, "aim_km": 402}`),
+      no_period,
+      (`400, "apogee_km": 410`, `360, "apogee_km": 366`),
+    ]
+    expect run_imager(changes, "2027-04-01") == printing("aim_from_below.txt")
+  })
+}
+
+test "an aim that's too dear gets a last pair, and sets the amount that's needed" with scenarios {
+  with_tool(() => {
+    changes = [("410}", `410, "aim_km": 397.5}`), no_period, (`"fuel_kg": 4`, `"fuel_kg": 1.5`)]
+    expect run_imager(changes, "2027-06-01") == printing("aim_last_pair.txt")
+  })
+}
+
+test "an early pair goes to the aim" with scenarios {
+  with_tool(() => {
+    expect run_imager([("410}", `410, "aim_km": 403}`)], "2027-05-01", "--lift-ahead")
+      == printing("aim_early.txt")
+  })
+}
+
+test "an orbit above the aim has no chance" with scenarios {
+  with_tool(() => {
+    changes = [("410}", `410, "aim_km": 392}`), ("04-10", "03-10"), ("04-20", "03-27")]
+    expect run_imager(changes, "2027-03-29", "--lift-ahead") == printing("aim_no_chance.txt")
+  })
+}
+
+test "a larger pair may pass an aim that's too low to hold the floor" with scenarios {
+  with_tool(() => {
+    changes = [
+      (`400, "apogee_km": 410`, `250, "apogee_km": 252`),
+      (`390, "ceiling_km": 410`, `250, "ceiling_km": 270, "aim_km": 250.3`),
+      no_period,
+    ]
+    expect run_imager(changes, "2027-03-02") == printing("aim_larger_pair.txt")
+  })
+}
+
+test "an aim on the floor or over the ceiling is refused" with scenarios {
+  with_tool(() => {
+    aim = each(`410, "aim_km": 390}`, `410, "aim_km": 410.001}`)
+    expect run_imager([("410}", aim)], "2027-03-02") == CommandResult {
+      exit_code: 1,
+      stderr: "upkeep: \"band\": aim_km must be above floor_km, and at most ceiling_km\n",
+    }
+  })
+}
+
 test "a mistake gets a message and an exit code, and no forecast" with scenarios {
   with_tool(() => {
     expect run_command("-", input: changed(`"area_m2": 2, `, ""))

@@ -71,6 +71,19 @@ test "a mission that can't be right is refused, with the reason" {
     == `"density_factors": thin must be at most 1, and dense at least 1`
 }
 
+fn aimed(value: Str) -> Text { changed(`"floor_km"`, `"aim_km": ` + value + `, "floor_km"`) }
+
+test "an aim is optional, and may be from just over the floor up to the ceiling" {
+  expect parse(short_mission).band.aim_km is none and parse(aimed("null")).band.aim_km is none
+  expect parse(aimed("290.000001")).band.aim_km == 290.000001
+  expect parse(aimed("310")).band.aim_km == 310.0
+}
+
+test "any other aim is refused by name" {
+  value = each("290", "289", "310.000001", "0", "-300", "2001", "1e999", `"NaN"`, `"300"`, "[300]")
+  expect refusal(aimed(value)).contains("aim_km")
+}
+
 type Hundreds = Int where 4 <= it <= 20
 type Nudge = Int where -1 <= it <= 1
 
