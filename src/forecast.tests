@@ -187,6 +187,36 @@ test "a last pair that would drift over the ceiling gives way to headroom, as an
   expect long.averages is some(averages) and averages.highest_km <= 1244.2
 }
 
+// Over the equator, a transfer goes a little higher than it's worked out to.
+fn aiming_at_ceiling() -> Mission {
+  source = changed(`295, "apogee_km": 305`, `400, "apogee_km": 400`)
+    .replace("51.6", "0")
+    .replace(`290, "ceiling_km": 310`, `391, "ceiling_km": 411, "aim_km": 411`)
+    .replace(`"height_km": 400`, `"height_km": 411`)
+    .replace(`"area_m2": 2`, `"area_m2": 0.2`)
+  parse(source)
+}
+
+test "an aim that a lift would overshoot gives way to the ceiling" {
+  plan = aiming_at_ceiling()
+  outlook = forecast(plan, :thin, plan.start + day)
+  expect outlook.headroom_km == 2.0 and outlook.schedule.pairs.size == 1
+  expect outlook.averages is some(averages) and averages.highest_km.is_near(409.0, 0.1)
+}
+
+test "an aim that the average would drift up from gives way to the ceiling, and no further" {
+  source = oval_mission(63.43, 1243.5, 1244.2)
+    .replace(`"inclination_deg"`, `"argument_of_perigee_deg": 135, "inclination_deg"`)
+    .replace(`"area_m2": 1.5`, `"area_m2": 0.001`)
+  var plan = parse(source)
+  plan.band = Band { ..plan.band, aim_km: 1244.1 }
+  expect forecast(plan, :thin, plan.start + 30 * day).headroom_km == 0.0
+
+  long = forecast(plan, :thin, plan.start + 500 * day)
+  expect long.headroom_km > 0.1 and long.schedule.pairs.size == 1
+  expect long.averages is some(averages) and 1244.0 < averages.highest_km <= 1244.2
+}
+
 test "headroom begins at a tenth of the band or 10 m, and then doubles" {
   wide = Band { floor_km: 400.0, ceiling_km: 420.0 }
   expect more_headroom(wide, 0.0) == 2.0 and more_headroom(wide, 2.0) == 4.0

@@ -193,9 +193,11 @@ fn target_km(revolution: Revolution, band: Band, headroom_km: F64, extra_km: F64
   earth.radius_km + revolution.average_km + usual_climb_km(revolution, band, headroom_km) + extra_km
 }
 
+// An aim gives way to headroom, but only as far as the lowered ceiling.
 fn usual_climb_km(revolution: Revolution, band: Band, headroom_km: F64) -> F64 {
-  aim_km = band.aim_km else return reach * (band.ceiling_km - headroom_km - revolution.average_km)
-  aim_km - revolution.average_km
+  ceiling_km = band.ceiling_km - headroom_km
+  aim_km = band.aim_km else return reach * (ceiling_km - revolution.average_km)
+  min(aim_km, ceiling_km) - revolution.average_km
 }
 
 // Returns the transfer from the revolution's average to a circle `to` km from the Earth's center.

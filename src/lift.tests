@@ -53,6 +53,14 @@ test "headroom lowers a lift's aim, and beyond half the band's width puts the li
     == plan_lift(revolution, Band { ..band, ceiling_km: 405.5 }, probe, 1000, 0)
 }
 
+test "headroom only lowers an aim that's above the lowered ceiling" {
+  revolution = circling_at(400.0)
+  band = Band { floor_km: 405.0, ceiling_km: 415.0, aim_km: 412.0 }
+  (headroom_km, aim_km) = each((1.0, 412.0), (3.0, 412.0), (4.0, 411.0), (8.0, 407.0))
+  expect plan_lift(revolution, band, probe, 1000, 0, headroom_km)
+    == (plan_lift(revolution, Band { ..band, aim_km }, probe, 1000, 0) else panic("it's too low"))
+}
+
 type Perigee = Int where 150 <= it <= 2000
 type Degrees = Int where 0 <= it <= 180
 type Rise = Int where 1 <= it <= 1850
