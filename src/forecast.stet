@@ -120,10 +120,15 @@ fn attempt(mission: Mission, case: Case, end: Int, headroom_km: F64) -> Attempt 
       break
     }
 
-    if flight.now >= end { break }
-    if not outlook.schedule.pairs.is_empty() and revolution.average_km > mission.band.ceiling_km {
+    // An aim may leave no room for a transfer's error, so the last pair is checked even if its next
+    // average is past the end.
+    if (flight.now < end or mission.band.aim_km is not none)
+        and not outlook.schedule.pairs.is_empty()
+        and revolution.average_km > mission.band.ceiling_km {
       return Attempt { outlook, went_over: true }
     }
+
+    if flight.now >= end { break }
 
     spec ended = flight
     pair = outlook.tend(mission, revolution, edit flight)

@@ -204,6 +204,12 @@ test "an aim that a lift would overshoot gives way to the ceiling" {
   expect outlook.averages is some(averages) and averages.highest_km.is_near(409.0, 0.1)
 }
 
+test "a pair that's listed just before the end doesn't overshoot unseen" {
+  plan = aiming_at_ceiling()
+  pair = forecast(plan, :thin, plan.start + day).schedule.pairs[0]
+  expect forecast(plan, :thin, pair.second.at + each(1, 3600)).schedule.pairs == [pair]
+}
+
 test "an aim that the average would drift up from gives way to the ceiling, and no further" {
   source = oval_mission(63.43, 1243.5, 1244.2)
     .replace(`"inclination_deg"`, `"argument_of_perigee_deg": 135, "inclination_deg"`)
