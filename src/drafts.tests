@@ -11,6 +11,7 @@ pub const air_rows = [(400.0, 3.7e-12), (100.0, 5.3e-7), (200.0, 2.8e-10), (300.
 pub type Zone = Int where -48 <= it <= 56  // quarters of an hour ahead of UTC
 pub type Floor = Int where 220 <= it <= 320
 pub type Width = Int where 1 <= it <= 20
+pub type Percent = Int where 1 <= it <= 100
 pub type Lead = Int where -20 <= it <= 10
 pub type Ovality = Int where 0 <= it <= 40
 pub type Degrees = Int where 0 <= it <= 180
@@ -26,7 +27,8 @@ pub data Draft {
   zone: Zone,
   floor_km: Floor,
   width_km: Width,
-  lead_km: Lead,  // of the perigee over the floor
+  aim_percent: Percent? = none,  // of the way from the floor to the ceiling
+  lead_km: Lead,                 // of the perigee over the floor
   ovality_km: Ovality,
   inclination_deg: Degrees,
   anomaly_deg: Degrees,
@@ -40,6 +42,9 @@ pub fn Draft.start(self) -> Int { midnight + Int(@start_ms) / 1000 }
 pub fn Draft.perigee_km(self) -> Int { @floor_km + @lead_km }
 pub fn Draft.apogee_km(self) -> Int { @perigee_km() + @ovality_km }
 pub fn Draft.ceiling_km(self) -> Int { @floor_km + @width_km }
+
+pub fn Draft.aim_km(self) -> F64? { F64(100 * @floor_km + @width_km * try @aim_percent) / 100.0 }
+
 pub fn Draft.reserve_kg(self) -> Kg { Kg.units(1000 * @reserve_grams) }
 pub fn Draft.fuel_kg(self) -> Kg { Kg.units(1000 * (@reserve_grams + @usable_grams)) }
 
@@ -50,6 +55,7 @@ pub fn Draft.file(self, closures: [Closure]) -> Text {
   })
 
   rows = air_rows.map(((km, density)) => "\{\"height_km\": {km}, \"kg_per_m3\": {density}}")
+  aim = if @aim_km() is some(km) { ", \"aim_km\": {km}" } else { "" }
   """
     \{
       "start": "{stamp(1000 * midnight + Int(@start_ms), @zone)}",
@@ -62,7 +68,7 @@ pub fn Draft.file(self, closures: [Closure]) -> Text {
         "dry_mass_kg": {@dry_kg}, "fuel_kg": {@fuel_kg()}, "reserve_kg": {@reserve_kg()},
         "area_m2": 1.5, "drag_coefficient": 2, "specific_impulse_s": {@impulse_s}
       },
-      "band": \{"floor_km": {@floor_km}, "ceiling_km": {@ceiling_km()}},
+      "band": \{"floor_km": {@floor_km}, "ceiling_km": {@ceiling_km()}{aim}},
       "forbidden": [{periods.join(", ")}],
       "air": [{rows.join(", ")}],
       "density_factors": \{"thin": 0.25, "dense": 3},

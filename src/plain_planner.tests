@@ -10,6 +10,7 @@ import ./schedule { Burn, Pair }
 
 pub data Outcome {
   left_kg: Kg,
+  headroom_km: F64,
   pairs: List<Pair> = [],
   averages: List<F64> = [],
   shortage: (Int, Kg)? = none,
@@ -27,19 +28,41 @@ pub fn plan(
   density_factor: F64,
   lifts_ahead: Bool = false,
 ) -> Outcome {
+  var headroom_km = 0.0
+  loop {
+    outcome = plan_with(headroom_km, draft, closures, density_factor, lifts_ahead) else {
+      headroom_km = if headroom_km == 0.0 { F64(draft.width_km) / 10.0 } else { 2.0 * headroom_km }
+      continue
+    }
+
+    return outcome
+  }
+}
+
+// Returns none if an average is over the ceiling after a lift.
+fn plan_with(
+  headroom_km: F64,
+  draft: Draft,
+  closures: [Closure],
+  density_factor: F64,
+  lifts_ahead: Bool,
+) -> Outcome? {
   air = Air(drafts.air_rows.map(((height_km, kg_per_m3)) => Row { height_km, kg_per_m3 }))
-  var flight = launch(draft, air, density_factor), outcome = Outcome { left_kg: draft.fuel_kg() }
-  var is_waiting = false
+  var flight = launch(draft, air, density_factor)
+  var outcome = Outcome { left_kg: draft.fuel_kg(), headroom_km }, is_waiting = false
   loop {
     revolution = flight.fly_revolution() catch reentered {
       if reentered.at < end { outcome.reentry = reentered.at }
       return outcome
     }
 
+    is_over = outcome.pairs.size > 0 and revolution.average_km > F64(draft.ceiling_km())
+    if is_over and draft.aim_km() is not none { return none }
     if flight.now >= end { return outcome }
+    if is_over { return none }
     if outcome.shortage is not none { continue }
     outcome.averages.push(revolution.average_km)
-    usual = usual_lift(draft, revolution.average_km, outcome.left_kg)
+    usual = usual_lift(draft, headroom_km, revolution.average_km, outcome.left_kg)
     if lifts_ahead and not is_waiting and has_to_wait(draft, closures, flight.now, usual) {
       outcome.remarks.push(:wait(flight.now, []))
       is_waiting = true
@@ -49,7 +72,7 @@ pub fn plan(
       averages.push(revolution.average_km)
     }
 
-    chosen = if revolution.average_km >= F64(draft.floor_km) {
+    chosen = if not is_due(draft, usual) {
       if lifts_ahead { early_pair(draft, closures, flight, usual) } else { none }
     } else if can_pay(draft, usual) {
       chosen_pair(draft, closures, flight, usual)
@@ -71,10 +94,27 @@ pub fn plan(
   }
 }
 
-data Lift { average_km: F64, left_kg: Kg, climb_km: F64 }
+data Lift { average_km: F64, left_kg: Kg, climb_km: F64, headroom_km: F64 }
 
-fn usual_lift(draft: Draft, average_km: F64, left_kg: Kg) -> Lift {
-  Lift { average_km, left_kg, climb_km: 0.9 * (F64(draft.ceiling_km()) - average_km) }
+// Returns the floor and the ceiling that lifts go by.
+fn lowered_band(draft: Draft, headroom_km: F64) -> (F64, F64) {
+  ceiling_km = F64(draft.ceiling_km()) - headroom_km
+  (min(F64(draft.floor_km), ceiling_km - F64(draft.width_km) / 2.0), ceiling_km)
+}
+
+fn is_due(draft: Draft, lift: Lift) -> Bool {
+  lift.average_km < lowered_band(draft, lift.headroom_km).0
+}
+
+fn usual_lift(draft: Draft, headroom_km: F64, average_km: F64, left_kg: Kg) -> Lift {
+  (_, ceiling_km) = lowered_band(draft, headroom_km)
+  climb_km = match draft.aim_km() {
+    some(km) if km <= ceiling_km => km - average_km
+    some(_) => ceiling_km - average_km
+    none => 0.9 * (ceiling_km - average_km)
+  }
+
+  Lift { average_km, left_kg, climb_km, headroom_km }
 }
 
 fn paid_pair(draft: Draft, now: Int, usual: Lift) -> Pair? {
@@ -90,7 +130,7 @@ fn is_chance(draft: Draft, closures: [Closure], now: Int, usual: Lift) -> Bool {
 }
 
 fn has_to_wait(draft: Draft, closures: [Closure], now: Int, usual: Lift) -> Bool {
-  usual.average_km < F64(draft.floor_km)
+  is_due(draft, usual)
     and paid_pair(draft, now, usual) is some(pair)
     and not is_clear(closures, pair)
 }
@@ -99,9 +139,9 @@ fn early_pair(draft: Draft, closures: [Closure], flight: Flight, usual: Lift) ->
   if not is_chance(draft, closures, flight.now, usual) { return none }
 
   var coasting = copy flight, next = usual
-  while next.average_km >= F64(draft.floor_km) {
+  while not is_due(draft, next) {
     revolution = coasting.fly_revolution() catch _ { return none }
-    next = usual_lift(draft, revolution.average_km, usual.left_kg)
+    next = usual_lift(draft, usual.headroom_km, revolution.average_km, usual.left_kg)
     if is_chance(draft, closures, coasting.now, next) { return none }
     if coasting.now - flight.now > 365 * 86_400 { return none }
   }
@@ -132,7 +172,7 @@ fn highest_lift(draft: Draft, lift: Lift) -> Lift? {
 }
 
 fn chosen_pair(draft: Draft, closures: [Closure], flight: Flight, lift: Lift) -> Pair? {
-  (floor_km, ceiling_km) = (F64(draft.floor_km), F64(draft.ceiling_km()))
+  (floor_km, ceiling_km) = lowered_band(draft, lift.headroom_km)
   (usual, usual_km) = try tried(draft, closures, flight, lift)
   if usual_km >= floor_km { return usual }
 
@@ -195,7 +235,7 @@ fn is_free(closures: [Closure], second: Int) -> Bool {
 
 // Hohmann's closed forms, where the program takes differences of vis-viva speeds.
 fn hohmann(draft: Draft, lift: Lift, at: Int) -> Pair {
-  Lift { average_km, left_kg, climb_km } = lift
+  Lift { average_km, left_kg, climb_km, .. } = lift
   mu = 3.986004418e14
   low = 6_378_137.0 + 1000.0 * average_km
   high = low + 1000.0 * climb_km

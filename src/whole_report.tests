@@ -56,6 +56,17 @@ fn details(draft: Draft, outcome: Outcome) -> List<Text> {
     lines.push("While the fuel lasts, the average altitude is {range}.")
   }
 
+  if outcome.headroom_km > 0.0 {
+    clear = "{outcome.headroom_km.to_fixed(2)} km clear of the ceiling"
+    lines.push(
+      if outcome.pairs.is_empty() {
+        "No lift is made, since the average would later drift over the ceiling."
+      } else {
+        "The average drifts up between burns, so lifts stay {clear}."
+      }
+    )
+  }
+
   if outcome.shortage is some((at, needed_kg)) {
     spare = "there's {left_kg - draft.reserve_kg()} kg above the reserve"
     lines.push("The fuel runs out at {utc(at)}: a pair needs {needed_kg} kg, and {spare}.")
@@ -180,4 +191,25 @@ test "early pairs and waits are listed together, in time order" with scenarios {
   are_early = plan(draft, closures, 1.0, true).remarks.map(remark => remark is :early(_, _))
   expect are_early == [false, false, true, false]
   scenarios.run(main.main, autostart: false, () => expect_plain_report(draft, closures, true))
+}
+
+test "an aim on the ceiling gets the plain planner's headroom" with scenarios {
+  draft = Draft {
+    start_ms: 0,
+    zone: 0,
+    floor_km: 320,
+    width_km: 20,
+    aim_percent: 100,
+    lead_km: -10,
+    ovality_km: 0,
+    inclination_deg: 0,
+    anomaly_deg: 0,
+    dry_kg: 150,
+    usable_grams: 6000,
+    reserve_grams: 100,
+    impulse_s: 220,
+  }
+
+  expect plan(draft, [], 0.25).headroom_km == 2.0
+  scenarios.run(main.main, autostart: false, () => expect_plain_report(draft, []))
 }
