@@ -3,7 +3,10 @@
 ## Open questions about the spec
 - **What should a lift do if going all the way to `aim_km` would take the average over the ceiling?**
   That can happen at once with an aim on or near the ceiling, or later by drift. Rule 7 wins: the case
-  gets headroom, and its lifts go to the lowered ceiling if that's under the aim.
+  gets headroom, and its lifts go to the lowered ceiling if that's under the aim. As ever, headroom
+  holds for the whole forecast. So a band that's narrower than a lift's error, such as 100 m after a
+  climb of 200 km, can lose its floor with an aim though it's held without one. Shrinking just the pair
+  that overshoots would avoid that, but would be a new rule.
 
 ## Rules that must always hold
 1. Ordinary wobble never triggers a burn. Only a whole revolution's average below the band does:

@@ -84,6 +84,14 @@ test "a chance needs a climb of 10 m, which is nine tenths of 11.12 m" {
   expect closed_after(plan, first.at).schedule.pairs.is_empty()
 }
 
+test "with an aim, a chance needs the whole 10 m under it" {
+  var plan = parse(short_mission)
+  first = coasted(plan, 1)[0]
+  (room_km, pairs) = each((0.01001, 1), (0.00999, 0), (0.0, 0), (-1.0, 0))
+  plan.band = Band { ..plan.band, aim_km: first.average_km + room_km }
+  expect closed_after(plan, first.at).schedule.pairs.size == pairs
+}
+
 test "the look ahead finds nothing if the craft would reenter first" {
   var plan = parse(short_mission)
   ends = coasted(plan, 60)
@@ -118,6 +126,7 @@ type Degrees = Int where 0 <= it <= 180
 type Meters = Int where 1 <= it <= 100
 type Scale = Int where 0 <= it <= 2
 type Grams = Int where 0 <= it <= 2000
+type Percent = Int where 0 <= it <= 99
 
 // The orbit starts in the middle of a band that's from 1 m to 10 km wide.
 data Sketch {
@@ -128,6 +137,7 @@ data Sketch {
   width: Meters,
   scale: Scale,
   usable: Grams,
+  aim: Percent?,  // of the way down from the ceiling to the floor
 }
 
 fn Sketch.mission(self) -> Mission {
@@ -142,7 +152,8 @@ fn Sketch.mission(self) -> Mission {
 
   (middle_km, half_km) =
     (coasted(plan, 1)[0].average_km, F64(@width * Int(10).pow(@scale)) / 2000.0)
-  plan.band = Band { floor_km: middle_km - half_km, ceiling_km: middle_km + half_km }
+  aim_km = @aim.map(percent => middle_km + half_km - half_km * F64(percent) / 50.0)
+  plan.band = Band { floor_km: middle_km - half_km, ceiling_km: middle_km + half_km, aim_km }
   plan
 }
 

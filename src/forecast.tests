@@ -234,6 +234,13 @@ type Ovality = Int where 0 <= it <= 1000
 type Degrees = Int where 0 <= it <= 180
 type Millimeters = Int where 1 <= it <= 1000
 type Scale = Int where 0 <= it <= 3
+type Percent = Int where 0 <= it <= 99
+
+// The aim, if there is one, is that much of the way down from the ceiling to the floor.
+fn band_of(floor_km: F64, ceiling_km: F64, aim: Percent?) -> Band {
+  aim_km = aim.map(percent => ceiling_km - (ceiling_km - floor_km) * F64(percent) / 100.0)
+  Band { floor_km, ceiling_km, aim_km }
+}
 
 // Flies the listed pairs again, so it needn't trust the forecast's own averages.
 test "a band from 1 mm to 1 km wide is held from below, and never overshot" (
@@ -243,6 +250,7 @@ test "a band from 1 mm to 1 km wide is held from below, and never overshot" (
   half_argument: Degrees,
   width: Millimeters,
   scale: Scale,
+  aim: Percent?,
   case: Case,
 ) {
   var plan = parse(oval_mission(0.0, 1000.0, 1001.0))
@@ -256,7 +264,7 @@ test "a band from 1 mm to 1 km wide is held from below, and never overshot" (
   (first, _) = after_revolution(launch(plan, case)) else panic("it's high enough to go round")
   floor_km = first.average_km + 0.005
   ceiling_km = floor_km + F64(width * Int(10).pow(scale)) / 1e6
-  plan.band = Band { floor_km, ceiling_km }
+  plan.band = band_of(floor_km, ceiling_km, aim)
   end = plan.start + 20 * day
   outlook = forecast(plan, case, end + day)
   pairs = outlook.schedule.pairs
@@ -318,6 +326,7 @@ test "while there's fuel, every pair puts the average back in the band" (
   inclination: Degrees,
   half_anomaly: Degrees,
   width: Meters,
+  aim: Percent?,
   closed: Minutes,
   case: Case,
 ) {
@@ -333,16 +342,27 @@ test "while there's fuel, every pair puts the average back in the band" (
   var flight = launch(plan, case)
   floor_km = flight.fly_revolution().average_km + 0.1
   ceiling_km = floor_km + F64(width) / 1000.0
-  pairs = forecast(
-    Mission { ..plan, band: Band { floor_km, ceiling_km } },
-    case,
-    plan.start + 2 * day,
-  ).schedule.pairs
-  expect not pairs.is_empty()
-  for pair in pairs {
+  band = band_of(floor_km, ceiling_km, aim)
+  outlook = forecast(Mission { ..plan, band }, case, plan.start + 2 * day)
+
+  // A lift to an aim can overshoot at once, and the floor gives way if that takes much headroom.
+  low_km = if aim is none { floor_km } else { band.trigger_km(outlook.headroom_km) }
+  expect not outlook.schedule.pairs.is_empty()
+  for pair in outlook.schedule.pairs {
     flight.fly_pair(pair)
-    expect floor_km <= flight.fly_revolution().average_km <= ceiling_km
+    expect low_km <= flight.fly_revolution().average_km <= ceiling_km
   }
+}
+
+test "the floor of a 10 m band gives way if a lift to the aim would overshoot its ceiling" {
+  var plan = parse(changed(`"fuel_kg": 2`, `"fuel_kg": 50`))
+  plan.orbit = Elements { perigee_km: 396.0, apogee_km: 1393.0, inclination_deg: 9.0 }
+  (first, _) = after_revolution(launch(plan, :thin)) else panic("it's high enough to go round")
+  floor_km = first.average_km + 0.1
+  plan.band = band_of(floor_km, floor_km + 0.01, 0)
+  outlook = forecast(plan, :thin, plan.start + 2 * day)
+  expect outlook.headroom_km == 0.01
+  expect outlook.averages is some(averages) and averages.highest_km.is_near(floor_km, 0.005)
 }
 
 type Magnitude = Int where 0 <= it <= 4

@@ -44,6 +44,21 @@ test "an average that's exactly on the floor needs no lift" {
   expect plan_lift(revolution, band, probe, 1000, 0) is none
 }
 
+test "an average that's under the aim, but not the floor, needs no lift" {
+  revolution = circling_at(400.0)
+  band = Band { floor_km: revolution.average_km, ceiling_km: 500.0, aim_km: each(400.5, 500.0) }
+  expect plan_lift(revolution, band, probe, 1000, 0) is none
+}
+
+test "a lift to an aim that's a hair above the average never brakes" {
+  revolution = circling_at(400.0)
+  hair_km = each(1e-13, 1e-12, 1e-9, 1e-3)
+  floor_km = revolution.average_km + hair_km
+  band = Band { floor_km, ceiling_km: 500.0, aim_km: floor_km + hair_km }
+  pair = plan_lift(revolution, band, probe, 1000, 0) else panic("it's below the floor")
+  expect pair.first.delta_v_m_s >= 0.0 and pair.second.delta_v_m_s >= 0.0
+}
+
 test "headroom lowers a lift's aim, and beyond half the band's width puts the lift off" {
   revolution = circling_at(400.0)
   band = Band { floor_km: 401.0, ceiling_km: 411.0 }
