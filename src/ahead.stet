@@ -113,7 +113,13 @@ pub spec fn is_chance(
   revolution: Revolution,
   flight: Flight,
 ) -> Bool {
-  0.9 * (mission.band.ceiling_km - headroom_km - revolution.average_km) >= 0.01
+  lowered_km = mission.band.ceiling_km - headroom_km
+  climb_km = match mission.band.aim_km {
+    some(km) => min(km, lowered_km) - revolution.average_km
+    none => 0.9 * (lowered_km - revolution.average_km)
+  }
+
+  climb_km >= 0.01
     and pair_for(mission, headroom_km, revolution, flight) is some(pair)
     and is_clear(mission, pair)
 }

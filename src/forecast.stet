@@ -54,6 +54,7 @@ pub fn forecast(mission: Mission, case: Case, end: Int) -> Forecast {
   claim runs_out_when_due(mission, result)
   claim gets_lighter(mission, result.laps)
   claim stays_under_ceiling(mission, result.laps)
+  claim if mission.band.aim_km is not none { ends_under_ceiling(mission, case, end, result) }
   claim if mission.lifts_ahead { only_waits_if_it_must(mission, result) }
 
   // There's only headroom if the average goes over the ceiling with none, and with one step less.
@@ -94,6 +95,9 @@ fn attempt(mission: Mission, case: Case, end: Int, headroom_km: F64) -> Attempt 
   claim result.outlook.case == case and identical(result.outlook.headroom_km, headroom_km)
   claim if result.went_over { goes_over_next(mission, case, result.outlook) }
   claim if not result.went_over { is_finished(mission, case, end, result.outlook) }
+  claim if not result.went_over and mission.band.aim_km is not none {
+    ends_under_ceiling(mission, case, end, result.outlook)
+  }
 
   var flight = launch(mission, case)
   var outlook = Forecast { case, headroom_km, schedule: Schedule(mission.craft) }

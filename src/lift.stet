@@ -46,6 +46,10 @@ pub fn plan_lift(
 ) -> Pair? {
   claim (result is not none) == (revolution.average_km < band.trigger_km(headroom_km))
   claim if result is some(pair) { is_worked_out(revolution, craft, mass_kg, start, pair) }
+  claim if result is some(pair) {
+    to = target_km(revolution, band, headroom_km, extra_km)
+    identical(pair, hohmann(revolution, craft, mass_kg, start, to))
+  }
 
   if not (revolution.average_km < band.trigger_km(headroom_km)) { return none }
 
@@ -198,6 +202,22 @@ fn usual_climb_km(revolution: Revolution, band: Band, headroom_km: F64) -> F64 {
   ceiling_km = band.ceiling_km - headroom_km
   aim_km = band.aim_km else return reach * (ceiling_km - revolution.average_km)
   min(aim_km, ceiling_km) - revolution.average_km
+}
+
+// Where the usual transfer goes, to within a millimeter. The limits are far beyond any low orbit.
+pub proof fn goes_to_the_aim(revolution: Revolution, band: Band, headroom_km: F64) {
+  require 0.0 <= revolution.average_km <= 1e5 and 0.0 <= headroom_km <= 1e5
+
+  spec to_km = target_km(revolution, band, headroom_km, 0.0) - earth.radius_km
+  spec lowered_km = band.ceiling_km - headroom_km
+  claim if band.aim_km is some(km) {
+    (to_km - if km <= lowered_km { km } else { lowered_km }).abs() <= 1e-6
+  }
+
+  // Whatever the aim and the headroom, a lift that's due never heads down, or over the ceiling.
+  claim if revolution.average_km < band.trigger_km(headroom_km) {
+    revolution.average_km - 1e-6 <= to_km <= band.ceiling_km + 1e-6
+  }
 }
 
 // Returns the transfer from the revolution's average to a circle `to` km from the Earth's center.

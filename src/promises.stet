@@ -282,6 +282,12 @@ pub spec fn stays_under_ceiling(mission: Mission, laps: [Lap]) -> Bool {
   }
 }
 
+// Nor is the average of the revolution that the end cuts through.
+pub spec fn ends_under_ceiling(mission: Mission, case: Case, end: Int, outlook: Forecast) -> Bool {
+  left_off(mission, case, outlook.laps, outlook.laps.size).now >= end
+    or not goes_over_next(mission, case, outlook)
+}
+
 // The orbit has been lifted, and the revolution after the last lap is over the ceiling.
 spec fn goes_over_next(mission: Mission, case: Case, outlook: Forecast) -> Bool {
   flight = left_off(mission, case, outlook.laps, outlook.laps.size)
