@@ -14,7 +14,10 @@ cat > oval.json <<'END'
   "air": [{"height_km": 0, "kg_per_m3": 1e-30}, {"height_km": 2000, "kg_per_m3": 1e-30}]
 }
 END
-"$PROGRAM" oval.json --until 2047-03-01 > out
-[ "$(grep -c '^   1  2027-03-01T' out)" = 6 ]
-awk '/average altitude/ { seen++; if ($11 < 1250 || $11 > 1254) { print; broken = 1 } }
-  END { exit broken || seen != 3 }' out
+sed 's/"ceiling_km": 1254/&, "aim_km": 1253/' oval.json > aimed.json
+for mission in oval.json aimed.json; do
+  "$PROGRAM" $mission --until 2047-03-01 > out
+  [ "$(grep -c '^   1  2027-03-01T' out)" = 6 ]
+  awk '/average altitude/ { seen++; if ($11 < 1250 || $11 > 1254) { print; broken = 1 } }
+    END { exit broken || seen != 3 }' out
+done
