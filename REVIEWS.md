@@ -54,3 +54,49 @@ The first two can lose a craft or its fuel. README.md, NOTES.md or the ticket al
 Two slips were planted in a copy, and every claim still held. One sent early pairs to the wrong height,
 by ignoring headroom. The other put the air table's top 100 km too high. README.md now says that an
 early pair's size, and finding the table's ends, are only tested.
+
+## 2027-01-07, at ca0db90 (a second review of the same code)
+One more bug, again of speed. No wrong figure or panic was found. Inputs are written as above.
+
+### What was tried
+- 3,000 random missions, each with and without `--lift-ahead`. About half were oval orbits, with apogees
+  up to 2,000 km. They took in backward orbits, craft of 1 kg to 100 t, air from 0.05 to 20 times the
+  table's, reentry down to the ground, and burns in office hours only. All ran to the end.
+- 1,000 more, changed in ways that shouldn't matter: periods split, repeated and shuffled, the air's rows
+  shuffled, equal density factors, and an earlier `--until` (in cases with no headroom). No answer changed.
+  Turning the ascending node changed one count of pairs, from 87 to 86, in very thick air.
+- 204 schedules for oval orbits, replayed in a separate Runge-Kutta integrator with exact heights. None of
+  the first five lifts landed over 0.1 km above the ceiling, and 200 agree on the day of reentry, or that
+  there's none. Schedules in very thick air part ways later. That's no fault of the arithmetic: in six
+  such replays, 0.3% more or less drag moved the orbit by 100 km or more, or brought it down.
+- 300 years with no air, on four round and oval orbits. The average's range grew by 10 m at most.
+- A century with 174,098 pairs in one case: 23 s and 182 MB.
+- Times with offsets and fractions, numbers in odd forms, a byte order mark, UTF-16, deep nesting, options
+  in any order, odd file names, pipes, closed streams, one core and another time zone. The 24 given cases pass.
+
+### Bug: a long list of forbidden periods takes minutes without `--lift-ahead` too
+The first review's input is quick without the option. These aren't, so try them on any cure for that bug.
+- **Input.** Orbit 700 x 705 at 98.2°, band 710 to 720. Burns are only allowed in one ten-minute ground
+  contact an orbit: in every 5,940 s from the start until a day past the end, seconds 600 to 5,939 are
+  forbidden. For 50 years that's 265,659 periods. Run it with `--until 2077-03-01`.
+- **Right answer.** About 7 s. With one period that covers the whole mission, it flies the same unlifted
+  orbit in 6.4 s. README.md gives a quarter of a second a year, and only warns of long lists under
+  `--lift-ahead`.
+- **What it did.** 167 s, against 44 s for 25 years and 11 s for 12. So twice the mission takes four times
+  as long.
+- **It also happens where pairs do fit.** Orbit 270 x 270 at 97°, band 270 to 270.1, `dry_mass_kg` 1000,
+  `fuel_kg` 2000, `area_m2` 2, `specific_impulse_s` 320, and the first review's 25 years of eclipses and
+  imaging passes. That takes 31 s, against 4.6 s with nothing forbidden.
+
+### For the owner to decide
+The six questions above still stand. The rules in README.md and NOTES.md allow for both of these.
+
+7. **Short windows can lose a craft, and the report doesn't say why.** Allow burns only in the first 40
+   minutes of each day, for 400 days. A pair's burns are 46 minutes apart, so none fits. Every case says
+   "No burns." and reenters with a full tank, normal air on 2027-08-18. With 50 minutes a day, each gets five
+   pairs. Only `--lift-ahead` mentions a wait. Should a lift that never finds a start always get a line? And
+   may a second burn come some whole orbits later, in another window?
+8. **`--lift-ahead` can leave the orbit lower.** Orbit 220 x 220, band 220 to 221, `fuel_kg` 60, burns
+   forbidden from 2027-03-02T04:00:00Z for 24 hours, and `--until 2027-03-21`. Dense air sinks to 189.17 km
+   without the option, and to 188.45 km with it. Of 9,000 random cases, 28 sank lower, the worst by 7.6 km,
+   and one reentered four days sooner. Should README.md warn of that?
