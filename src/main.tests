@@ -271,6 +271,56 @@ test "a larger pair may pass an aim that's too low to hold the floor" with scena
   })
 }
 
+// Burns are only allowed in each day's first 40 minutes, and a pair's are 45 minutes apart.
+fn run_with_short_windows(until: Str, option: Str = "") -> CommandResult {
+  periods = List
+    .filled_by(20, index => {
+      day = "2027-03-{(index + 1).zero_pad(2)}"
+      "\{\"from\": \"{day}T00:40:00Z\", \"to\": \"{day}T23:59:59Z\"}"
+    })
+    .join(", ")
+
+  changes = [
+    (`400, "apogee_km": 410`, `260, "apogee_km": 270`),
+    (`390, "ceiling_km": 410`, `250, "ceiling_km": 270`),
+    (no_period.0, periods[..]),
+  ]
+  run_imager(changes, until, option)
+}
+
+test "the report says when a lift is due but no pair fits, with --lift-ahead too" with scenarios {
+  with_tool(() => {
+    expect run_with_short_windows("2027-03-20") == printing("unmet_short_windows.txt")
+    expect run_with_short_windows("2027-03-04", "--lift-ahead") == printing("unmet_ahead.txt")
+  })
+}
+
+test "the report says when a lift is due whose pair the end cuts in two" with scenarios {
+  with_tool(() => {
+    expect run_imager([("04-20T00:00", "04-19T23:30")], "2027-04-20")
+      == printing("unmet_cut_pair.txt")
+  })
+}
+
+// Its lift falls due so low that the usual pair would come down before its second burn.
+fn run_with_low_aim(reserve_kg: Str) -> CommandResult {
+  reserve = `"reserve_kg": ` + reserve_kg
+  changes = [
+    (`400, "apogee_km": 410`, `200, "apogee_km": 200`),
+    (`390, "ceiling_km": 410`, `150, "ceiling_km": 350, "aim_km": 160`),
+    (`"fuel_kg": 4`, `"fuel_kg": 60`),
+    (`"reserve_kg": 1`, reserve[..]),
+    no_period,
+  ]
+  run_imager(changes, "2027-03-03")
+}
+
+test "the report says when no pair that can be paid for would save the craft" with scenarios {
+  with_tool(() => {
+    expect run_with_low_aim("58.5") == printing("unmet_too_low.txt")
+  })
+}
+
 test "an aim on the floor or over the ceiling is refused" with scenarios {
   with_tool(() => {
     aim = each(`410, "aim_km": 390}`, `410, "aim_km": 410.001}`)
