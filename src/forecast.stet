@@ -35,6 +35,7 @@ pub data Forecast {
   schedule: Schedule,
   averages: Extremes? = none,  // of the revolutions up to the shortage
   waits: List<Wait> = [],      // only kept if the mission lifts ahead
+  unmet_from: Int? = none,     // when a lift first fell due that no pair or shortage has followed
   shortage: Shortage? = none,
   reentry: Int? = none,
   laps: ProofOnly<List<Lap>> = proof_only([]),
@@ -52,6 +53,7 @@ pub fn forecast(mission: Mission, case: Case, end: Int) -> Forecast {
   claim lists_what_was_flown(end, result)
   claim lifts_when_due(mission, result)
   claim runs_out_when_due(mission, result)
+  claim hides_no_lift(mission, result)
   claim gets_lighter(mission, result.laps)
   claim stays_under_ceiling(mission, result.laps)
   claim if mission.band.aim_km is not none { ends_under_ceiling(mission, case, end, result) }
@@ -90,6 +92,7 @@ fn attempt(mission: Mission, case: Case, end: Int, headroom_km: F64) -> Attempt 
   claim lifts_when_due(mission, result.outlook)
   claim starts_if_clear(mission, result.outlook)
   claim runs_out_when_due(mission, result.outlook)
+  claim hides_no_lift(mission, result.outlook)
   claim gets_lighter(mission, result.outlook.laps)
   claim stays_under_ceiling(mission, result.outlook.laps)
   claim result.outlook.case == case and identical(result.outlook.headroom_km, headroom_km)
@@ -113,6 +116,7 @@ fn attempt(mission: Mission, case: Case, end: Int, headroom_km: F64) -> Attempt 
     invariant lifts_when_due(mission, outlook)
     invariant starts_if_clear(mission, outlook)
     invariant runs_out_when_due(mission, outlook)
+    invariant hides_no_lift(mission, outlook)
     invariant flight.mass_kg
       == mission.craft.dry_mass_kg + mission.craft.fuel_kg - outlook.laps.sum(done => used_kg(done))
     invariant if flight.now < end and outlook.schedule.pairs.is_empty() {

@@ -13,6 +13,7 @@ pub data Outcome {
   headroom_km: F64,
   pairs: List<Pair> = [],
   averages: List<F64> = [],
+  due: List<Int> = [],  // the end of every revolution that called for a lift
   shortage: (Int, Kg)? = none,
   reentry: Int? = none,
   remarks: List<Remark> = [],  // in the order that they came up
@@ -63,6 +64,7 @@ fn plan_with(
     if outcome.shortage is not none { continue }
     outcome.averages.push(revolution.average_km)
     usual = usual_lift(draft, headroom_km, revolution.average_km, outcome.left_kg)
+    if is_due(draft, usual) { outcome.due.push(flight.now) }
     if lifts_ahead and not is_waiting and has_to_wait(draft, closures, flight.now, usual) {
       outcome.remarks.push(:wait(flight.now, []))
       is_waiting = true

@@ -129,6 +129,25 @@ pub spec fn runs_out_when_due(mission: Mission, outlook: Forecast) -> Bool {
   }
 }
 
+// Unless the fuel runs out, every lift that falls due is followed by a listed pair, or the forecast
+// names the first one that isn't. It names no other.
+pub spec fn hides_no_lift(mission: Mission, outlook: Forecast) -> Bool {
+  from = outlook.unmet_from else {
+    return every lap in outlook.laps { not is_unmet(mission, outlook, lap) }
+  }
+
+  is_real = any lap in outlook.laps { lap.ended.now == from and is_unmet(mission, outlook, lap) }
+  is_real and every lap in outlook.laps {
+    if is_unmet(mission, outlook, lap) { from <= lap.ended.now }
+  }
+}
+
+spec fn is_unmet(mission: Mission, outlook: Forecast, lap: Lap) -> Bool {
+  outlook.shortage is none
+    and is_due(mission, outlook.headroom_km, lap)
+    and not (outlook.schedule.pairs.last() is some(pair) and lap.ended.now <= pair.first.at)
+}
+
 spec fn has_fuel(outlook: Forecast, lap: Lap) -> Bool {
   not (outlook.shortage is some(shortage) and shortage.at <= lap.ended.now)
 }

@@ -51,6 +51,12 @@ fn details(draft: Draft, outcome: Outcome) -> List<Text> {
     })
   }
 
+  unmet = outcome.due.first_where(at => outcome.pairs.all(pair => pair.second.at < at))
+  if outcome.shortage is none and unmet is some(at) {
+    limit = if outcome.reentry is none { "the forecast ends" } else { "reentry" }
+    lines.push("A lift is due from {utc(at)}, but no pair fits before {limit}.")
+  }
+
   if outcome.averages.min() is some(lowest) and outcome.averages.max() is some(highest) {
     range = "{lowest.to_fixed(2)} to {highest.to_fixed(2)} km"
     lines.push("While the fuel lasts, the average altitude is {range}.")
