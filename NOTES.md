@@ -36,6 +36,8 @@
     the ceiling.
 15. Being under the aim never makes a lift due. That takes a whole revolution's average below the floor.
 16. A mission without `aim_km` gets the same answers as before there was one, and as fast.
+17. Until the fuel runs out, a lift that falls due is followed by a listed pair, or by the line that
+    says that no pair fits.
 
 ## Other rules
 - Engine efficiency is the specific impulse, in seconds, and a burn is an instant. That suits a
@@ -73,6 +75,8 @@
   has a later second burn, so it may be put off with no line in the report, or start at once with one.
 - A wait goes on until the next pair even if the average drifts back into the band. It gets its line
   even if the end of the forecast cuts that pair off.
+- The line that says that no pair fits comes after any waits. Where headroom puts lifts off, a lift is
+  only due under the lowered floor. An early pair that the end cuts in two doesn't bring the line about.
 - The fuel can run out during a forbidden period, but only if it wouldn't pay for 10 m.
 - No pair is started, early or due, if the craft would reenter before its second burn. A pair isn't
   listed if its second burn is past the end of the forecast.

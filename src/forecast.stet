@@ -141,7 +141,10 @@ fn attempt(mission: Mission, case: Case, end: Int, headroom_km: F64) -> Attempt 
     spec ended = flight
     pair = outlook.tend(mission, revolution, edit flight)
     outlook.laps = proof_only(outlook.laps + [Lap { revolution, ended, pair, resumed: flight }])
-    if pair is some(flown) and flight.now < end { outlook.schedule.book(flown) }
+    if pair is some(flown) and flight.now < end {
+      outlook.schedule.book(flown)
+      outlook.unmet_from = none
+    }
   }
 
   Attempt { outlook, went_over: false }
@@ -173,12 +176,14 @@ fn Forecast.tend(
     return early
   }
 
+  if @unmet_from is none { @unmet_from = now }
   pair = if @schedule.can_afford(lift) {
     usual = try when_allowed(mission, lift)
     @larger_pair(mission, revolution, flight, usual) else usual
   } else {
     last = plan_last_lift(revolution, band, craft, mass_kg, now, @headroom_km, usable_kg) else {
       @shortage = Shortage { at: now, needed_kg: lift.fuel_kg() }
+      @unmet_from = none
       return none
     }
 

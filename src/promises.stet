@@ -132,9 +132,8 @@ pub spec fn runs_out_when_due(mission: Mission, outlook: Forecast) -> Bool {
 // Unless the fuel runs out, every lift that falls due is followed by a listed pair, or the forecast
 // names the first one that isn't. It names no other.
 pub spec fn hides_no_lift(mission: Mission, outlook: Forecast) -> Bool {
-  from = outlook.unmet_from else {
-    return every lap in outlook.laps { not is_unmet(mission, outlook, lap) }
-  }
+  from = outlook.unmet_from
+    else return every lap in outlook.laps { not is_unmet(mission, outlook, lap) }
 
   is_real = any lap in outlook.laps { lap.ended.now == from and is_unmet(mission, outlook, lap) }
   is_real and every lap in outlook.laps {

@@ -20,6 +20,11 @@ fn details(mission: Mission, forecast: Forecast) -> Text {
   )
 
   text.add(early_pairs_and_waits(forecast))
+  if forecast.unmet_from is some(at) {
+    limit = if forecast.reentry is none { "the forecast ends" } else { "reentry" }
+    text.add("A lift is due from {timestamp(at)}, but no pair fits before {limit}.\n")
+  }
+
   if forecast.averages is some(averages) {
     text.add("While the fuel lasts, the average altitude is ")
     text.add("{averages.lowest_km.to_fixed(2)} to {averages.highest_km.to_fixed(2)} km.\n")

@@ -126,7 +126,7 @@ test "the ends of every range still give a report" (
 type Centimeters = Int where 0 <= it <= 100_000
 
 // Few missions need headroom, so it's added to forecasts with and without pairs and shortages.
-test "the report only speaks of lifts that it lists" (
+test "the report only speaks of lifts that it lists, or of one for which no pair fits" (
   case: Case,
   usable: Grams,
   flown: Minute,
@@ -140,7 +140,12 @@ test "the report only speaks of lifts that it lists" (
 
   text = report(plan, [outlook], until)
   lines = text.lines()
-  said = lines.filter(line => line.contains("lift"))
+  var said = lines.filter(line => line.contains("lift"))
+  if outlook.unmet_from is some(at) {
+    expect said.remove(0)
+      == "A lift is due from {timestamp(at)}, but no pair fits before the forecast ends."
+  }
+
   if headroom == 0 {
     expect said.is_empty()
   } else if lines.any(line => burn_line(line) is not none) {
