@@ -315,6 +315,12 @@ fn run_with_low_aim(reserve_kg: Str) -> CommandResult {
   run_imager(changes, "2027-03-03")
 }
 
+test "a larger pair saves a craft that would come down during the usual one" with scenarios {
+  with_tool(() => {
+    expect run_with_low_aim("1") == printing("saved_by_larger_pair.txt")
+  })
+}
+
 test "the report says when no pair that can be paid for would save the craft" with scenarios {
   with_tool(() => {
     expect run_with_low_aim("58.5") == printing("unmet_too_low.txt")
