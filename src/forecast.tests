@@ -365,6 +365,71 @@ test "the floor of a 10 m band gives way if a lift to the aim would overshoot it
   expect outlook.averages is some(averages) and averages.highest_km.is_near(floor_km, 0.005)
 }
 
+type DeepFloor = Int where 135 <= it <= 185
+type Breadth = Int where 10 <= it <= 200
+type Lead = Int where 0 <= it <= 40
+
+// Tries larger pairs 5 km apart, up to twice the height from reentry to the middle of the band.
+fn could_be_saved(
+  plan: Mission,
+  outlook: Forecast,
+  revolution: Revolution,
+  flight: Flight,
+) -> Bool {
+  (band, headroom_km) = (plan.band, outlook.headroom_km)
+  (low_km, high_km) = (band.trigger_km(headroom_km), band.ceiling_km - headroom_km)
+  var extra_km = 0.0
+  while extra_km < low_km + high_km - 2.0 * plan.reentry_km {
+    pair = plan_lift(
+      revolution, band, plan.craft, flight.mass_kg, flight.now, headroom_km, extra_km,
+    ) else return false
+    if outlook.schedule.can_afford(pair)
+        and after_pair(flight, pair) is some(lifted)
+        and after_revolution(lifted) is some((next, _))
+        and low_km <= next.average_km <= high_km {
+      return true
+    }
+
+    extra_km += 5.0
+  }
+
+  false
+}
+
+test "a craft isn't left to come down while a pair that it could pay for would reach the band" (
+  floor: DeepFloor,
+  width: Breadth,
+  lead: Lead,
+  inclination: Degrees,
+  aim: Percent?,
+  case: Case,
+) {
+  var plan = parse(changed(`"fuel_kg": 2`, `"fuel_kg": 30`))
+  height_km = F64(floor + lead)
+  plan.orbit = Elements {
+    perigee_km: height_km,
+    apogee_km: height_km,
+    inclination_deg: F64(inclination),
+  }
+
+  plan.band = band_of(F64(floor), F64(floor + width), aim)
+  outlook = forecast(plan, case, plan.start + 3 * day)
+
+  var flight = launch(plan, case)
+  for pair in outlook.schedule.pairs {
+    while flight.now < pair.first.at { _ = flight.fly_revolution() }
+    flight.fly_pair(pair)
+    if after_revolution(flight) is some((next, _)) {
+      expect next.average_km <= plan.band.ceiling_km
+    }
+  }
+
+  while outlook.reentry is not none {
+    revolution = flight.fly_revolution() catch _ { break }
+    expect not could_be_saved(plan, outlook, revolution, flight)
+  }
+}
+
 type Magnitude = Int where 0 <= it <= 4
 type Digits = Int where 0 <= it <= 999
 type Impulse = Int where 40 <= it <= 3000

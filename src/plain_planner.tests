@@ -86,6 +86,7 @@ fn plan_with(
     }
 
     pair = chosen else continue
+    if comes_down(flight, pair) { continue }
     if pair.second.at >= end { return outcome }
 
     flight.fly_pair(pair)
@@ -150,10 +151,7 @@ fn early_pair(draft: Draft, closures: [Closure], flight: Flight, usual: Lift) ->
 
   if not has_to_wait(draft, closures, coasting.now, next) { return none }
 
-  pair = Pair { ..try paid_pair(draft, flight.now, usual), averts_wait_at: coasting.now }
-  var trial = copy flight
-  trial.fly_pair(pair) catch _ { return none }
-  pair
+  Pair { ..try paid_pair(draft, flight.now, usual), averts_wait_at: coasting.now }
 }
 
 fn cost_kg(pair: Pair) -> Kg { pair.first.fuel_kg + pair.second.fuel_kg }
@@ -177,12 +175,14 @@ fn chosen_pair(draft: Draft, closures: [Closure], flight: Flight, lift: Lift) ->
   (floor_km, ceiling_km) = lowered_band(draft, lift.headroom_km)
   (usual, usual_km) = try tried(draft, closures, flight, lift)
   if usual_km >= floor_km { return usual }
+  is_doomed = comes_down(flight, usual)
 
   var extra_km = (floor_km + ceiling_km) / 2.0 - usual_km
   var step_km = extra_km
   for _ in 0..30 {
     step_km /= 2.0
     match tried(draft, closures, flight, Lift { ..lift, climb_km: lift.climb_km + extra_km }) {
+      some((pair, _)) if comes_down(flight, pair) and not is_doomed => extra_km -= step_km
       some((_, km)) if km < floor_km => extra_km += step_km
       some((pair, km)) if km <= ceiling_km => return pair
       else => extra_km -= step_km
@@ -192,14 +192,22 @@ fn chosen_pair(draft: Draft, closures: [Closure], flight: Flight, lift: Lift) ->
   usual
 }
 
-// Returns the pair and the average after it, if it can be paid for and flown.
+// Whether the craft would reenter before the pair's second burn.
+fn comes_down(flight: Flight, pair: Pair) -> Bool {
+  var trial = copy flight
+  trial.fly_pair(pair) catch _ { return true }
+  false
+}
+
+// Returns the pair and the average after it, if it can be paid for and has a start. That's the
+// reentry altitude if the craft comes down.
 fn tried(draft: Draft, closures: [Closure], flight: Flight, lift: Lift) -> (Pair, F64)? {
   if not can_pay(draft, lift) { return none }
 
   coast = hohmann(draft, lift, 0).second.at
   pair = hohmann(draft, lift, try first_chance(closures, flight.now, coast))
   var trial = copy flight
-  trial.fly_pair(pair) catch _ { return none }
+  trial.fly_pair(pair) catch _ { return (pair, 130.0) }
   next = trial.fly_revolution() catch _ { return (pair, 130.0) }
   (pair, next.average_km)
 }
