@@ -35,7 +35,7 @@
 14. An early pair never touches the reserve, burns in a forbidden period, or takes the average over
     the ceiling.
 15. Being under the aim never makes a lift due. That takes a whole revolution's average below the floor.
-16. A mission without `aim_km` gets the same answers as before there was one, and as fast.
+16. The rules for `aim_km` change nothing for a mission without one: neither its answers nor its speed.
 17. Until the fuel runs out, a lift that falls due is followed by a listed pair, or by the line that
     says that no pair fits.
 
@@ -52,7 +52,10 @@
 - A lift that's due goes to the aim even if that's a climb of less than 10 m.
 - The search for a larger pair first adds what the usual one lacks to reach the middle of the band. It
   adds at most twice that, and makes up to 30 tries, halving its range each time. If none reaches the
-  band, the usual pair is flown.
+  band, the usual pair is flown, unless the craft would reenter before its second burn.
+- A pair that comes down counts as leaving the average at the reentry altitude. But if the usual pair
+  would get to its second burn, a try that wouldn't is taken as too large, as is one that's too dear or
+  has no start.
 - The floor gives way before the ceiling, and headroom holds for a case's whole forecast. With no burn
   at all, the average drifts up and down as the perigee turns: by about 15 m on a round orbit, 200 m
   on a very oval one, and 16 km over decades on such an orbit near 63.4°. That can put the first lift

@@ -205,8 +205,9 @@ fn Forecast.track_waits(edit self, mission: Mission, revolution: Revolution, fli
 }
 
 // The air goes on pulling the orbit down while a pair waits and is flown. If that would leave the
-// next average too low after the usual pair, returns a larger one that puts it in the band. Returns
-// none if there's no need, or if none is found that can be paid for and flown.
+// next average too low after the usual pair, or bring the craft down before its second burn,
+// returns a larger one that puts the average in the band. Returns none if there's no need, or if
+// none is found that can be paid for and flown.
 //
 // A higher orbit meets less air, so the right size is only known by flying.
 fn Forecast.larger_pair(
@@ -224,7 +225,8 @@ fn Forecast.larger_pair(
 
   band = mission.band
   (low_km, high_km) = (band.trigger_km(@headroom_km), band.ceiling_km - @headroom_km)
-  usual_km = try average_after(flight, usual)
+  landing = average_after(flight, usual)
+  usual_km = landing else flight.conditions.reentry_km
   if not (usual_km < low_km) { return none }
 
   // The first try adds just what the usual pair lacks to reach the middle of the band.
@@ -234,12 +236,14 @@ fn Forecast.larger_pair(
     lift = plan_lift(
       revolution, band, mission.craft, flight.mass_kg, flight.now, @headroom_km, extra_km,
     ) else panic("a lift is due")
-    if when_allowed(mission, lift) is some(pair)
-        and @schedule.can_afford(pair)
-        and average_after(flight, pair) is some(km)
-        and km <= high_km {
-      if km >= low_km { return pair }
-      too_little_km = extra_km
+    if when_allowed(mission, lift) is some(pair) and @schedule.can_afford(pair) {
+      match average_after(flight, pair) {
+        some(km) if low_km <= km <= high_km => return pair
+        some(km) if km < low_km => too_little_km = extra_km
+        // If the usual pair gets to its second burn, a larger one that doesn't has waited too long.
+        none if landing is none => too_little_km = extra_km
+        else => too_much_km = extra_km
+      }
     } else {
       too_much_km = extra_km
     }

@@ -167,16 +167,12 @@ spec fn spare_kg(mission: Mission, lap: Lap) -> Kg {
 }
 
 // There are two excuses for no pair: every start in the next three hours is forbidden, or the craft
-// would reenter before the second burn.
+// would reenter before the second burn and no other pair takes its place.
 spec fn takes_first_chance(mission: Mission, headroom_km: F64, lap: Lap, lift: Pair) -> Bool {
   pair = at_first_chance(mission, lap.ended.now, lift) else return lap.pair is none
-  if after_pair(lap.ended, pair) is none {
-    lap.pair is none
-  } else {
-    identical(lap.pair, some(pair))
-      or (lap.pair is some(flown)
-        and may_replace(mission, headroom_km, lap.revolution, lap.ended, pair, flown))
-  }
+  flown = lap.pair else return after_pair(lap.ended, pair) is none
+  identical(flown, pair)
+    or may_replace(mission, headroom_km, lap.revolution, lap.ended, pair, flown)
 }
 
 // A last pair climbs as high as the spare fuel allows. It has the same two excuses, and is never
@@ -247,8 +243,8 @@ spec fn is_doomed(mission: Mission, headroom_km: F64, lap: Lap) -> Bool {
     and after_pair(lap.ended, pair) is none
 }
 
-// The usual pair only gives way if it would leave the orbit too low, and only to a lift that starts
-// at its own first chance and puts the next average in the band.
+// The usual pair only gives way if it would leave the orbit too low or come down, and only to a
+// lift that starts at its own first chance and puts the next average in the band.
 pub spec fn may_replace(
   mission: Mission,
   headroom_km: F64,
@@ -259,7 +255,7 @@ pub spec fn may_replace(
 ) -> Bool {
   band = mission.band
   low_km = band.trigger_km(headroom_km)
-  is_needed = landing_km(flight, usual) is some(km) and km < low_km
+  is_needed = (landing_km(flight, usual) else flight.conditions.reentry_km) < low_km
   is_enough =
     landing_km(flight, flown) is some(km) and low_km <= km <= band.ceiling_km - headroom_km
   is_needed and is_enough and any extra_km: F64 {
