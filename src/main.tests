@@ -271,6 +271,18 @@ test "a larger pair may pass an aim that's too low to hold the floor" with scena
   })
 }
 
+test "a larger pair heads for the aim, and not for the middle of a wide band" with scenarios {
+  with_tool(() => {
+    changes = [
+      (`400, "apogee_km": 410`, `260, "apogee_km": 270`),
+      (`390, "ceiling_km": 410`, `250, "ceiling_km": 450, "aim_km": 251`),
+      (`"fuel_kg": 4`, `"fuel_kg": 20`),
+      no_period,
+    ]
+    expect run_imager(changes, "2027-03-03") == printing("aim_small_shortfall.txt")
+  })
+}
+
 // Burns are only allowed in each day's first 40 minutes, and a pair's are 45 minutes apart.
 fn run_with_short_windows(until: Str, option: Str = "") -> CommandResult {
   periods = List
