@@ -430,6 +430,44 @@ test "a craft isn't left to come down while a pair that it could pay for would r
   }
 }
 
+type ThickFloor = Int where 200 <= it <= 290
+
+// A transfer is out by a few percent of its climb, and a higher orbit loses less to the air.
+test "a lift passes its aim by little more than the usual pair would fall short of it" (
+  floor: ThickFloor,
+  width: Breadth,
+  rise: Meters,
+  ovality: Lead,
+  inclination: Degrees,
+  case: Case,
+) {
+  var plan = parse(changed(`"fuel_kg": 2`, `"fuel_kg": 30`))
+  (floor_km, aim_km) = (F64(floor), F64(floor) + F64(rise) / 1000.0)
+  plan.orbit = Elements {
+    perigee_km: floor_km - 10.0,
+    apogee_km: floor_km - 10.0 + F64(ovality),
+    inclination_deg: F64(inclination),
+  }
+
+  plan.band = Band { floor_km, ceiling_km: floor_km + F64(width), aim_km }
+  outlook = forecast(plan, case, plan.start + 2 * day)
+
+  var flight = launch(plan, case)
+  for pair in outlook.schedule.pairs {
+    var revolution = flight.fly_revolution()
+    while flight.now < pair.first.at { revolution = flight.fly_revolution() }
+    usual = plan_lift(revolution, plan.band, plan.craft, flight.mass_kg, flight.now)
+      else panic("it was due")
+    if after_pair(flight, usual) is some(lifted) and after_revolution(lifted) is some((next, _)) {
+      short_km = max(aim_km - next.average_km, 0.0)
+      expect average_after(flight, pair) is some(km)
+        and km - aim_km <= 2.0 * short_km + 0.1 * (aim_km - revolution.average_km)
+    }
+
+    flight.fly_pair(pair)
+  }
+}
+
 type Magnitude = Int where 0 <= it <= 4
 type Digits = Int where 0 <= it <= 999
 type Impulse = Int where 40 <= it <= 3000

@@ -177,7 +177,12 @@ fn chosen_pair(draft: Draft, closures: [Closure], flight: Flight, lift: Lift) ->
   if usual_km >= floor_km { return usual }
   is_doomed = comes_down(flight, usual)
 
-  var extra_km = (floor_km + ceiling_km) / 2.0 - usual_km
+  goal_km = match draft.aim_km() {
+    some(km) if not is_doomed => min(km, ceiling_km)
+    else => (floor_km + ceiling_km) / 2.0
+  }
+
+  var extra_km = goal_km - usual_km
   var step_km = extra_km
   for _ in 0..30 {
     step_km /= 2.0
