@@ -50,9 +50,11 @@
   forbidden, the dip is up to what one revolution loses, which in thick air is kilometers.
 - An `aim_km` of `null` is the same as none.
 - A lift that's due goes to the aim even if that's a climb of less than 10 m.
-- The search for a larger pair first adds what the usual one lacks to reach the middle of the band. It
-  adds at most twice that, and makes up to 30 tries, halving its range each time. If none reaches the
-  band, the usual pair is flown, unless the craft would reenter before its second burn.
+- The search for a larger pair first adds what the usual one lacks to reach the aim. It heads for the
+  middle of the band instead if there's no aim, or the craft would reenter before the usual pair's second
+  burn. It adds at most twice that much, and makes up to 30 tries, halving its range each time. The first
+  that reaches the band ends it. If none does, the usual pair is flown, if it gets to its second burn.
+  The band and the aim are as headroom has lowered them.
 - A pair that comes down counts as leaving the average at the reentry altitude. But if the usual pair
   would get to its second burn, a try that wouldn't is taken as too large, as is one that's too dear or
   has no start.

@@ -229,8 +229,14 @@ fn Forecast.larger_pair(
   usual_km = landing else flight.conditions.reentry_km
   if not (usual_km < low_km) { return none }
 
-  // The first try adds just what the usual pair lacks to reach the middle of the band.
-  var too_little_km = 0.0, too_much_km = low_km + high_km - 2.0 * usual_km
+  // The first try adds just what the usual pair lacks to reach the aim. It heads for the middle of
+  // the band if there's no aim, or if the craft has to be saved.
+  goal_km = match band.lowered_aim_km(@headroom_km) {
+    some(km) if landing is not none => km
+    else => (low_km + high_km) / 2.0
+  }
+
+  var too_little_km = 0.0, too_much_km = 2.0 * (goal_km - usual_km)
   for _ in 0..most_halvings {
     extra_km = (too_little_km + too_much_km) / 2.0
     lift = plan_lift(

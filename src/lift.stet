@@ -22,6 +22,11 @@ pub fn Band.trigger_km(self, headroom_km: F64) -> F64 {
   if headroom_km > half_width { @floor_km - (headroom_km - half_width) } else { @floor_km }
 }
 
+// An aim gives way to headroom, but only as far as the lowered ceiling.
+pub fn Band.lowered_aim_km(self, headroom_km: F64) -> F64? {
+  min(try @aim_km, @ceiling_km - headroom_km)
+}
+
 // How much of the way to the ceiling a lift goes if the band has no aim. The transfer is worked out
 // for circles, so on a real orbit it's out by up to a few percent, and the rest is room for that.
 const reach = 0.9
@@ -197,11 +202,10 @@ fn target_km(revolution: Revolution, band: Band, headroom_km: F64, extra_km: F64
   earth.radius_km + revolution.average_km + usual_climb_km(revolution, band, headroom_km) + extra_km
 }
 
-// An aim gives way to headroom, but only as far as the lowered ceiling.
 fn usual_climb_km(revolution: Revolution, band: Band, headroom_km: F64) -> F64 {
-  ceiling_km = band.ceiling_km - headroom_km
-  aim_km = band.aim_km else return reach * (ceiling_km - revolution.average_km)
-  min(aim_km, ceiling_km) - revolution.average_km
+  aim_km = band.lowered_aim_km(headroom_km)
+    else return reach * (band.ceiling_km - headroom_km - revolution.average_km)
+  aim_km - revolution.average_km
 }
 
 // Where the usual transfer goes, to within a millimeter. The limits are far beyond any low orbit.
