@@ -283,6 +283,34 @@ test "a larger pair heads for the aim, and not for the middle of a wide band" wi
   })
 }
 
+// Over the equator, a transfer goes a little higher than it's worked out to.
+fn run_over_equator(orbit: Str, band: Str, until: Str) -> CommandResult {
+  changes = [
+    (`400, "apogee_km": 410`, orbit),
+    (`51.6`, `0`),
+    (`390, "ceiling_km": 410`, band),
+    (`"fuel_kg": 4`, `"fuel_kg": 20`),
+    no_period,
+  ]
+  run_imager(changes, until)
+}
+
+test "a pair that would overshoot an aim on the ceiling is shrunk to 10 m under it" with scenarios {
+  with_tool(() => {
+    band = `400, "ceiling_km": 600, "aim_km": 600`
+    expect run_over_equator(`400, "apogee_km": 400`, band, "2027-04-01")
+      == printing("aim_on_ceiling.txt")
+  })
+}
+
+test "a pair that would overshoot a narrow band doesn't put later lifts off" with scenarios {
+  with_tool(() => {
+    band = `550, "ceiling_km": 550.2, "aim_km": 550.1`
+    expect run_over_equator(`500, "apogee_km": 500`, band, "2027-03-10")
+      == printing("aim_narrow_band.txt")
+  })
+}
+
 // Burns are only allowed in each day's first 40 minutes, and a pair's are 45 minutes apart.
 fn run_with_short_windows(until: Str, option: Str = "") -> CommandResult {
   periods = List
