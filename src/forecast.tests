@@ -354,6 +354,42 @@ test "while there's fuel, every pair puts the average back in the band" (
   }
 }
 
+type Climb = Int where 1 <= it <= 200
+type Hundreds = Int where 1 <= it <= 50
+
+// The forecast ends in the revolution after the first pair, so there's no time for drift. The aim
+// is at least 25 m over the floor, which leaves room for a pair that's sent 10 m under it.
+test "a lift to an aim reaches the band without headroom, however its transfer errs" (
+  perigee: Perigee,
+  inclination: Degrees,
+  climb: Climb,
+  width: Hundreds,  // of meters
+  aim: Percent,
+  closed: Minutes,
+  case: Case,
+) {
+  var plan = parse(oval_mission(0.0, 1000.0, 1001.0))
+  plan.craft = Craft { ..plan.craft, fuel_kg: 50 }
+  plan.forbidden = [Period { from: plan.start, to: plan.start + 60 * closed }]
+  plan.orbit = Elements {
+    perigee_km: F64(perigee),
+    apogee_km: F64(perigee),
+    inclination_deg: F64(inclination),
+  }
+
+  var flight = launch(plan, case)
+  floor_km = flight.fly_revolution().average_km + F64(climb)
+  ceiling_km = floor_km + F64(width) / 10.0
+  band = band_of(floor_km, ceiling_km, aim * 3 / 4)
+  end = max(flight.now, plan.start + 60 * closed) + 90 * 60
+  outlook = forecast(Mission { ..plan, band }, case, end)
+
+  [pair] = outlook.schedule.pairs else panic("there should be one pair")
+  expect outlook.headroom_km == 0.0
+  expect pair.first.at == max(flight.now, plan.start + 60 * closed + 1)
+  expect average_after(flight, pair) is some(km) and floor_km <= km <= ceiling_km
+}
+
 test "the floor of a 10 m band gives way if a lift to the aim would overshoot its ceiling" {
   var plan = parse(changed(`"fuel_kg": 2`, `"fuel_kg": 50`))
   plan.orbit = Elements { perigee_km: 396.0, apogee_km: 1393.0, inclination_deg: 9.0 }

@@ -174,6 +174,15 @@ fn highest_lift(draft: Draft, lift: Lift) -> Lift? {
 fn chosen_pair(draft: Draft, closures: [Closure], flight: Flight, lift: Lift) -> Pair? {
   (floor_km, ceiling_km) = lowered_band(draft, lift.headroom_km)
   (usual, usual_km) = try tried(draft, closures, flight, lift)
+  if usual_km > ceiling_km and draft.aim_km() is some(aim_km) {
+    climb_km = lift.climb_km - (usual_km - min(aim_km, ceiling_km)) - 0.01
+    if climb_km > 0.0
+        and tried(draft, closures, flight, Lift { ..lift, climb_km }) is some((pair, km))
+        and floor_km <= km <= ceiling_km {
+      return pair
+    }
+  }
+
   if usual_km >= floor_km { return usual }
   is_doomed = comes_down(flight, usual)
 

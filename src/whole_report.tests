@@ -199,7 +199,10 @@ test "early pairs and waits are listed together, in time order" with scenarios {
   scenarios.run(main.main, autostart: false, () => expect_plain_report(draft, closures, true))
 }
 
-test "an aim on the ceiling gets the plain planner's headroom" with scenarios {
+// 1,606 g only pays for a last pair, which overshoots too but isn't shrunk.
+test "an aim on the ceiling gets the plain planner's shrunken pair, or its headroom"
+    with scenarios {
+  (usable_grams, headroom_km) = each((6000, 0.0), (1606, 2.0))
   draft = Draft {
     start_ms: 0,
     zone: 0,
@@ -211,11 +214,11 @@ test "an aim on the ceiling gets the plain planner's headroom" with scenarios {
     inclination_deg: 0,
     anomaly_deg: 0,
     dry_kg: 150,
-    usable_grams: 6000,
+    usable_grams,
     reserve_grams: 100,
     impulse_s: 220,
   }
 
-  expect plan(draft, [], 0.25).headroom_km == 2.0
+  expect plan(draft, [], 0.25).headroom_km == headroom_km
   scenarios.run(main.main, autostart: false, () => expect_plain_report(draft, []))
 }
