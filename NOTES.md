@@ -1,12 +1,7 @@
 # Notes
 
 ## Open questions about the spec
-- **What should a lift do if going all the way to `aim_km` would take the average over the ceiling?**
-  That can happen at once with an aim on or near the ceiling, or later by drift. Rule 7 wins: the case
-  gets headroom, and its lifts go to the lowered ceiling if that's under the aim. As ever, headroom
-  holds for the whole forecast. So a band that's narrower than a lift's error, such as 100 m after a
-  climb of 200 km, can lose its floor with an aim though it's held without one. Shrinking just the pair
-  that overshoots would avoid that, but would be a new rule.
+None.
 
 ## Rules that must always hold
 1. Ordinary wobble never triggers a burn. Only a whole revolution's average below the band does:
@@ -36,7 +31,9 @@
     the ceiling.
 15. Being under the aim never makes a lift due. That takes a whole revolution's average below the floor.
 16. The rules for `aim_km` change nothing for a mission without one: neither its answers nor its speed.
-17. Until the fuel runs out, a lift that falls due is followed by a listed pair, or by the line that
+17. No larger or shrunken pair touches the reserve, burns in a forbidden period or takes the average
+    over the ceiling.
+18. Until the fuel runs out, a lift that falls due is followed by a listed pair, or by the line that
     says that no pair fits.
 
 ## Other rules
@@ -58,6 +55,10 @@
 - A pair that comes down counts as leaving the average at the reentry altitude. But if the usual pair
   would get to its second burn, a try that wouldn't is taken as too large, as is one that's too dear or
   has no start.
+- With an aim, a due lift's usual pair is shrunk if it would put the next average over the ceiling, as
+  headroom has lowered it. If the shrunken pair wouldn't climb, has no start within three hours or would
+  miss the lowered band, the usual one is flown, and headroom follows if that passes the real ceiling. So
+  a band whose aim is within 10 m of its floor can still lose that floor to one overshoot.
 - The floor gives way before the ceiling, and headroom holds for a case's whole forecast. With no burn
   at all, the average drifts up and down as the perigee turns: by about 15 m on a round orbit, 200 m
   on a very oval one, and 16 km over decades on such an orbit near 63.4°. That can put the first lift
@@ -74,10 +75,10 @@
 - A pair waits up to three hours for a forbidden period. After that it's planned again, from a newer
   average.
 - A last pair climbs as high as the fuel allows, to within a millimeter. It waits, is planned again and
-  is listed like any other pair, but is never swapped for a larger one.
+  is listed like any other pair, but is never swapped for a larger or smaller one.
 - The look ahead takes in a revolution that ends exactly 365 days after the chance.
-- Whether a lift has to wait goes by its usual or last pair. A larger pair that's flown in its place
-  has a later second burn, so it may be put off with no line in the report, or start at once with one.
+- Whether a lift has to wait goes by its usual or last pair. A larger or shrunken pair in its place
+  has its second burn at another time, so it may be put off with no line in the report, or start at once with one.
 - A wait goes on until the next pair even if the average drifts back into the band. It gets its line
   even if the end of the forecast cuts that pair off.
 - The line that says that no pair fits comes after any waits. Where headroom puts lifts off, a lift is

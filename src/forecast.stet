@@ -5,7 +5,7 @@ import ./ahead {
 import ./craft { Kg }
 import ./flight { Conditions, Flight, Revolution, after_revolution }
 import ./forbidden { earliest_start, is_allowed }
-import ./lift { Band, is_highest, pays_for_10_m, plan_last_lift, plan_lift }
+import ./lift { Band, is_highest, pays_for_10_m, plan_last_lift, plan_lift, still_climbs }
 import ./mission { Case, Mission }
 import ./schedule { Pair, Schedule }
 
@@ -19,6 +19,8 @@ const least_headroom_km = 0.01  // the finest altitude that the report shows
 
 // How many times the search for a larger lift halves its range. That takes 1,000 km down to 1 mm.
 const most_halvings = 30
+
+const shrink_margin_km = 0.01  // how far under the aim a shrunken pair should land
 
 // The first lift for which there's too little fuel even for a last pair.
 pub data Shortage { at: Int, needed_kg: Kg }  // The usual pair needs this much.
@@ -179,7 +181,7 @@ fn Forecast.tend(
   if @unmet_from is none { @unmet_from = now }
   pair = if @schedule.can_afford(lift) {
     usual = try when_allowed(mission, lift)
-    @larger_pair(mission, revolution, flight, usual) else usual
+    @resized_pair(mission, revolution, flight, usual) else usual
   } else {
     last = plan_last_lift(revolution, band, craft, mass_kg, now, @headroom_km, usable_kg) else {
       @shortage = Shortage { at: now, needed_kg: lift.fuel_kg() }
@@ -204,13 +206,9 @@ fn Forecast.track_waits(edit self, mission: Mission, revolution: Revolution, fli
   }
 }
 
-// The air goes on pulling the orbit down while a pair waits and is flown. If that would leave the
-// next average too low after the usual pair, or bring the craft down before its second burn,
-// returns a larger one that puts the average in the band. Returns none if there's no need, or if
-// none is found that can be paid for and flown.
-//
-// A higher orbit meets less air, so the right size is only known by flying.
-fn Forecast.larger_pair(
+// Returns a larger or smaller pair that puts the next average in the band, if the usual one would
+// miss it. Returns none if there's no need, or if none is found that can be paid for and flown.
+fn Forecast.resized_pair(
   self,
   mission: Mission,
   revolution: Revolution,
@@ -225,37 +223,77 @@ fn Forecast.larger_pair(
 
   band = mission.band
   (low_km, high_km) = (band.trigger_km(@headroom_km), band.ceiling_km - @headroom_km)
-  landing = average_after(flight, usual)
-  usual_km = landing else flight.conditions.reentry_km
-  if not (usual_km < low_km) { return none }
-
-  // The first try adds just what the usual pair lacks to reach the aim. It heads for the middle of
-  // the band if there's no aim, or if the craft has to be saved.
-  goal_km = match band.lowered_aim_km(@headroom_km) {
-    some(km) if landing is not none => km
-    else => (low_km + high_km) / 2.0
+  (middle_km, aim_km) = ((low_km + high_km) / 2.0, band.lowered_aim_km(@headroom_km))
+  usual_km = average_after(flight, usual) else {
+    lack_km = middle_km - flight.conditions.reentry_km
+    return @larger_pair(mission, revolution, flight, lack_km, is_rescue: true)
   }
 
-  var too_little_km = 0.0, too_much_km = 2.0 * (goal_km - usual_km)
+  if usual_km < low_km {
+    return @larger_pair(mission, revolution, flight, (aim_km else middle_km) - usual_km)
+  }
+
+  if not (usual_km > high_km) { return none }
+
+  cut_km = usual_km - (try aim_km) + shrink_margin_km
+  if not still_climbs(revolution, band, @headroom_km, -cut_km) { return none }
+
+  pair = try @pair_with_extra(mission, revolution, flight, -cut_km)
+  if average_after(flight, pair) is some(km) and low_km <= km <= high_km { pair } else { none }
+}
+
+// The air goes on pulling the orbit down while a pair waits and is flown. A higher orbit meets less
+// air, so the size that makes up for that is only known by flying. The first try adds `lack_km`.
+//
+// It's a rescue if the craft would reenter before the usual pair's second burn.
+fn Forecast.larger_pair(
+  self,
+  mission: Mission,
+  revolution: Revolution,
+  flight: Flight,
+  lack_km: F64,
+  is_rescue: Bool = false,
+) -> Pair? {
+  claim if result is some(pair) {
+    @schedule.can_afford(pair) and reaches_band(mission, @headroom_km, revolution, flight, pair)
+  }
+
+  band = mission.band
+  (low_km, high_km) = (band.trigger_km(@headroom_km), band.ceiling_km - @headroom_km)
+  var too_little_km = 0.0, too_much_km = 2.0 * lack_km
   for _ in 0..most_halvings {
     extra_km = (too_little_km + too_much_km) / 2.0
-    lift = plan_lift(
-      revolution, band, mission.craft, flight.mass_kg, flight.now, @headroom_km, extra_km,
-    ) else panic("a lift is due")
-    if when_allowed(mission, lift) is some(pair) and @schedule.can_afford(pair) {
-      match average_after(flight, pair) {
-        some(km) if low_km <= km <= high_km => return pair
-        some(km) if km < low_km => too_little_km = extra_km
-        // If the usual pair gets to its second burn, a larger one that doesn't has waited too long.
-        none if landing is none => too_little_km = extra_km
-        else => too_much_km = extra_km
-      }
-    } else {
+    pair = @pair_with_extra(mission, revolution, flight, extra_km) else {
       too_much_km = extra_km
+      continue
+    }
+
+    match average_after(flight, pair) {
+      some(km) if low_km <= km <= high_km => return pair
+      some(km) if km < low_km => too_little_km = extra_km
+      // If the usual pair gets to its second burn, a larger one that doesn't has waited too long.
+      none if is_rescue => too_little_km = extra_km
+      else => too_much_km = extra_km
     }
   }
 
   none
+}
+
+// Returns a due lift's pair with its target `extra_km` higher, if it has a start and can be paid
+// for.
+fn Forecast.pair_with_extra(
+  self,
+  mission: Mission,
+  revolution: Revolution,
+  flight: Flight,
+  extra_km: F64,
+) -> Pair? {
+  Mission { band, craft, .. } = mission
+  lift = plan_lift(revolution, band, craft, flight.mass_kg, flight.now, @headroom_km, extra_km)
+    else panic("a lift is due")
+  pair = try when_allowed(mission, lift)
+  if @schedule.can_afford(pair) { pair } else { none }
 }
 
 // Puts a lift off until neither burn is forbidden. Returns none if that's too long a wait.

@@ -197,15 +197,48 @@ fn aiming_at_ceiling() -> Mission {
   parse(source)
 }
 
-test "an aim that a lift would overshoot gives way to the ceiling" {
+// Leaves a milligram too little for the usual pair, so that a last pair overshoots in its place.
+fn with_last_pair(take plan: Mission) -> Mission {
+  (revolution, flight) = after_revolution(launch(plan, :thin)) else panic("it goes round")
+  usual = plan_lift(revolution, plan.band, plan.craft, flight.mass_kg, flight.now)
+    else panic("it starts below the floor")
+  craft = Craft { ..plan.craft, reserve_kg: plan.craft.fuel_kg - usual.fuel_kg() + 0.000001 }
+  Mission { ..plan, craft }
+}
+
+test "a usual pair that would overshoot is shrunk, and needs no headroom" {
   plan = aiming_at_ceiling()
   outlook = forecast(plan, :thin, plan.start + day)
+  expect outlook.headroom_km == 0.0 and outlook.schedule.pairs.size == 1
+  expect outlook.averages is some(averages) and averages.highest_km.is_near(410.99, 0.001)
+}
+
+// Flown again with headroom, the usual pair is paid for, and is shrunk under the lowered ceiling.
+test "an aim that a last pair would overshoot gives way to the ceiling" {
+  plan = with_last_pair(aiming_at_ceiling())
+  outlook = forecast(plan, :thin, plan.start + day)
   expect outlook.headroom_km == 2.0 and outlook.schedule.pairs.size == 1
-  expect outlook.averages is some(averages) and averages.highest_km.is_near(409.0, 0.1)
+  expect outlook.averages is some(averages) and averages.highest_km.is_near(408.99, 0.001)
+}
+
+// The climb is so long that the shrunken pair's second burn comes a second before the usual one's.
+test "a shrunken pair waits until its own burns are allowed" {
+  var plan = aiming_at_ceiling()
+  plan.craft = Craft { ..plan.craft, fuel_kg: 20 }
+  plan.band = Band { floor_km: 400.0, ceiling_km: 800.0, aim_km: 800.0 }
+  pair = forecast(plan, :thin, plan.start + day).schedule.pairs[0]
+  (revolution, flight) = after_revolution(launch(plan, :thin)) else panic("it goes round")
+  usual = plan_lift(revolution, plan.band, plan.craft, flight.mass_kg, flight.now)
+  expect usual?.second.at == pair.second.at + 1
+
+  at = each(pair.first.at, pair.second.at)
+  plan.forbidden = [Period { from: at, to: at }]
+  outlook = forecast(plan, :thin, plan.start + day)
+  expect outlook.headroom_km == 0.0 and outlook.schedule.pairs[0].first.at == pair.first.at + 1
 }
 
 test "a pair that's listed just before the end doesn't overshoot unseen" {
-  plan = aiming_at_ceiling()
+  plan = if each(false, true) { with_last_pair(aiming_at_ceiling()) } else { aiming_at_ceiling() }
   pair = forecast(plan, :thin, plan.start + day).schedule.pairs[0]
   expect forecast(plan, :thin, pair.second.at + each(1, 3600)).schedule.pairs == [pair]
 }

@@ -39,7 +39,7 @@ const least_climb_km = 0.01  // of a last pair or an early one
 const search_width_km = 1e-11
 
 // Returns the Hohmann transfer that this revolution calls for, if any, beginning at `start`. It
-// aims `extra_km` higher than usual, to make up for what the air will take.
+// aims `extra_km` higher than usual, to make up for the air or for the transfer's own error.
 pub fn plan_lift(
   revolution: Revolution,
   band: Band,
@@ -64,6 +64,11 @@ pub fn plan_lift(
 // Whether the usual transfer from this revolution climbs at least 10 m.
 pub fn has_room(revolution: Revolution, band: Band, headroom_km: F64) -> Bool {
   usual_climb_km(revolution, band, headroom_km) >= least_climb_km
+}
+
+// Whether a transfer that aims `extra_km` higher than usual, which may be negative, goes up at all.
+pub fn still_climbs(revolution: Revolution, band: Band, headroom_km: F64, extra_km: F64) -> Bool {
+  target_km(revolution, band, headroom_km, extra_km) > earth.radius_km + revolution.average_km
 }
 
 // Returns the usual transfer from this revolution, whether or not a lift is due, or a last pair if

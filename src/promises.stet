@@ -243,8 +243,8 @@ spec fn is_doomed(mission: Mission, headroom_km: F64, lap: Lap) -> Bool {
     and after_pair(lap.ended, pair) is none
 }
 
-// The usual pair only gives way if it would leave the orbit too low or come down, and only to a
-// lift that starts at its own first chance and puts the next average in the band.
+// The usual pair only gives way if it would come down, leave the orbit too low or, with an aim,
+// take it too high.
 pub spec fn may_replace(
   mission: Mission,
   headroom_km: F64,
@@ -254,11 +254,27 @@ pub spec fn may_replace(
   flown: Pair,
 ) -> Bool {
   band = mission.band
-  low_km = band.trigger_km(headroom_km)
-  is_needed = (landing_km(flight, usual) else flight.conditions.reentry_km) < low_km
-  is_enough =
-    landing_km(flight, flown) is some(km) and low_km <= km <= band.ceiling_km - headroom_km
-  is_needed and is_enough and any extra_km: F64 {
+  is_needed = match landing_km(flight, usual) {
+    none => true
+    some(km) => km < band.trigger_km(headroom_km)
+      or (band.aim_km is not none and km > band.ceiling_km - headroom_km)
+  }
+
+  is_needed and reaches_band(mission, headroom_km, revolution, flight, flown)
+}
+
+// The pair is a lift that starts at its own first chance, and puts the next average in the band.
+spec fn reaches_band(
+  mission: Mission,
+  headroom_km: F64,
+  revolution: Revolution,
+  flight: Flight,
+  flown: Pair,
+) -> Bool {
+  band = mission.band
+  is_enough = landing_km(flight, flown) is some(km)
+    and band.trigger_km(headroom_km) <= km <= band.ceiling_km - headroom_km
+  is_enough and any extra_km: F64 {
     plan_lift(revolution, band, mission.craft, flight.mass_kg, flight.now, headroom_km, extra_km)
         is some(lift)
       and identical(at_first_chance(mission, flight.now, lift), some(flown))
