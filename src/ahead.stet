@@ -2,7 +2,7 @@
 //
 // Each function takes a flight, and the revolution that it has just ended.
 import ./flight { Flight, Revolution, after_revolution }
-import ./forbidden { earliest_start, is_allowed }
+import ./forbidden { earliest_start, go_on_to, is_allowed }
 import ./lift { has_room, pays_for_10_m, plan_affordable_lift }
 import ./mission { Mission }
 import ./schedule { Pair }
@@ -19,7 +19,7 @@ pub fn early_pair(
   claim identical(result, pair_to_fly_early(mission, headroom_km, revolution, flight))
 
   // Looking ahead flies each revolution twice, which is no use once the last period is over.
-  if mission.forbidden.all(period => period.to <= flight.now) { return none }
+  if mission.forbidden.are_over(flight.now) { return none }
 
   pair = try chance(mission, headroom_km, revolution, flight)
   Pair { ..pair, averts_wait_at: try wait_ahead(mission, headroom_km, flight) }
@@ -141,7 +141,7 @@ pub spec fn is_blocked(
 pub spec fn next_wait(mission: Mission, headroom_km: F64, flight: Flight, latest: Int) -> Int? {
   decreases latest - flight.now
   claim if result is some(at) {
-    flight.now < at <= latest and any period in mission.forbidden { at <= period.to }
+    flight.now < at <= latest and go_on_to(mission.forbidden, at)
   }
 
   (revolution, later) = try after_revolution(flight)

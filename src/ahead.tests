@@ -1,7 +1,7 @@
 // Tries --lift-ahead at its edges, through whole forecasts.
 import ./craft { Craft, Kg }
 import ./flight { Conditions }
-import ./forbidden { Period }
+import ./forbidden { Period, Periods }
 import ./forecast { Forecast, forecast }
 import ./lift { Band }
 import ./mission { Case, parse }
@@ -12,7 +12,7 @@ const day = 24 * 3600
 const forever = 1 << 40
 
 fn ahead_of(plan: Mission, periods: [Period]) -> Mission {
-  Mission { ..plan, forbidden: copy periods, lifts_ahead: true }
+  Mission { ..plan, forbidden: Periods(periods), lifts_ahead: true }
 }
 
 fn launched(plan: Mission, case: Case) -> Flight {

@@ -4,7 +4,7 @@ import ./ahead {
 }
 import ./craft { Kg }
 import ./flight { Conditions, Flight, Revolution, after_revolution }
-import ./forbidden { earliest_start, is_allowed }
+import ./forbidden { earliest_start, go_on_to, is_allowed }
 import ./lift { Band, is_highest, pays_for_10_m, plan_last_lift, plan_lift, still_climbs }
 import ./mission { Case, Mission }
 import ./schedule { Pair, Schedule }

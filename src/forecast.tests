@@ -1,5 +1,5 @@
 import ./craft { Craft }
-import ./forbidden { Period }
+import ./forbidden { Period, Periods }
 import ./mission { Mission, parse }
 import ./orbit { Elements }
 import ./samples { changed, oval_mission, short_mission }
@@ -108,7 +108,7 @@ test "a pair isn't started if the craft would reenter before its second burn" {
 }
 
 fn life_with(periods: [Period]) -> Forecast {
-  plan = Mission { ..parse(short_mission), forbidden: copy periods }
+  plan = Mission { ..parse(short_mission), forbidden: Periods(periods) }
   forecast(plan, :normal, plan.start + 365 * day)
 }
 
@@ -232,7 +232,7 @@ test "a shrunken pair waits until its own burns are allowed" {
   expect usual?.second.at == pair.second.at + 1
 
   at = each(pair.first.at, pair.second.at)
-  plan.forbidden = [Period { from: at, to: at }]
+  plan.forbidden = Periods([Period { from: at, to: at }])
   outlook = forecast(plan, :thin, plan.start + day)
   expect outlook.headroom_km == 0.0 and outlook.schedule.pairs[0].first.at == pair.first.at + 1
 }
@@ -364,7 +364,7 @@ test "while there's fuel, every pair puts the average back in the band" (
   case: Case,
 ) {
   var plan = parse(changed(`"fuel_kg": 2`, `"fuel_kg": 50`))
-  plan.forbidden = [Period { from: plan.start, to: plan.start + 60 * closed }]
+  plan.forbidden = Periods([Period { from: plan.start, to: plan.start + 60 * closed }])
   plan.orbit = Elements {
     perigee_km: F64(perigee),
     apogee_km: F64(perigee + ovality),
@@ -403,7 +403,7 @@ test "a lift to an aim reaches the band without headroom, however its transfer e
 ) {
   var plan = parse(oval_mission(0.0, 1000.0, 1001.0))
   plan.craft = Craft { ..plan.craft, fuel_kg: 50 }
-  plan.forbidden = [Period { from: plan.start, to: plan.start + 60 * closed }]
+  plan.forbidden = Periods([Period { from: plan.start, to: plan.start + 60 * closed }])
   plan.orbit = Elements {
     perigee_km: F64(perigee),
     apogee_km: F64(perigee),
@@ -564,12 +564,12 @@ test "the fuel is never said to run out while it would pay for a climb of 10 m" 
   }
 
   plan.band = Band { floor_km: 300.0, ceiling_km: 300.0 + F64(width) }
-  plan.forbidden = [Period { from: plan.start, to: plan.start + 3600 * closed }]
+  plan.forbidden = Periods([Period { from: plan.start, to: plan.start + 3600 * closed }])
 
   outlook = forecast(plan, case, plan.start + 10 * day)
   schedule = outlook.schedule
   expect schedule.left_kg >= 0.1
-  expect schedule.pairs.all(pair => pair.first.at > plan.forbidden[0].to)
+  expect schedule.pairs.all(pair => pair.first.at > plan.start + 3600 * closed)
   if outlook.shortage is none { return }
 
   // A small climb takes half its height times the orbit's angular speed, which is greatest lowest
@@ -582,7 +582,7 @@ test "the fuel is never said to run out while it would pay for a climb of 10 m" 
 
 // No burn is allowed until `to`, so there's no chance to lift ahead.
 fn closed_until(source: Str, to: Int) -> Mission {
-  Mission { ..parse(source), forbidden: [Period { from: 0, to }], lifts_ahead: true }
+  Mission { ..parse(source), forbidden: Periods([Period { from: 0, to }]), lifts_ahead: true }
 }
 
 test "a wait runs from the lift that's first put off to the next pair, and is listed once" {

@@ -3,7 +3,7 @@ import json { Json }
 import time
 import ./air { Air }
 import ./craft { Craft, Positive }
-import ./forbidden { Period }
+import ./forbidden { Period, Periods }
 import ./lift { Band }
 import ./orbit { Elements, LowAltitude }
 
@@ -39,7 +39,7 @@ pub data Mission {
   orbit: Elements,
   craft: Craft,
   band: Band,
-  forbidden: List<Period>,
+  forbidden: Periods,
   air: Air,
   density_factors: DensityFactors,
   reentry_km: F64,
@@ -76,15 +76,13 @@ pub fn parse(source: [u8]) -> Mission {
     fail Invalid { why: "the air table must reach from {lowest} km (reentry_km) to {highest} km" }
   }
 
+  periods = file.forbidden.map(span => Period { from: seconds(span.from), to: seconds(span.to) })
   Mission {
     start: seconds(file.start),
     orbit: file.orbit,
     craft: file.craft,
     band: file.band,
-    forbidden: file.forbidden.map(span => Period {
-      from: seconds(span.from),
-      to: seconds(span.to),
-    }),
+    forbidden: Periods(periods),
     air: table,
     density_factors: file.density_factors,
     reentry_km: file.reentry_km,

@@ -26,7 +26,7 @@ test "forbidden periods are read as whole seconds, even before 1970" {
     ]
     """))
   expect mission.forbidden
-    == [Period { from: 1_803_859_210, to: 1_803_859_220 }, Period { from: -2, to: -2 }]
+    == Periods([Period { from: 1_803_859_210, to: 1_803_859_220 }, Period { from: -2, to: -2 }])
 }
 
 test "a forbidden period that runs backward is refused" {

@@ -35,7 +35,7 @@ pub spec fn is_safe(mission: Mission, end: Int, outlook: Forecast) -> Bool {
 // takes the option, and a period that's still to end. lifts_when_due says what else it takes.
 spec fn is_called_for(mission: Mission, pair: Pair) -> Bool {
   at = pair.averts_wait_at else return pair.average_km < mission.band.floor_km
-  mission.lifts_ahead and any period in mission.forbidden { pair.first.at < at <= period.to }
+  mission.lifts_ahead and pair.first.at < at and go_on_to(mission.forbidden, at)
 }
 
 // One revolution, and what was done about it. Only proofs keep these.

@@ -1,6 +1,6 @@
 // Checks the rules on the text that a planner reads, for generated missions.
 import ./craft { Craft, DryMass, Mass, Positive }
-import ./forbidden { Period }
+import ./forbidden { Period, Periods }
 import ./forecast { forecast }
 import ./lift { Band }
 import ./mission { Case, DensityFactors, parse }
@@ -52,7 +52,7 @@ test "the printed burns keep every rule" (
     orbit: Elements { perigee_km: F64(floor), apogee_km: F64(floor + 10), inclination_deg: 51.6 },
     craft: Craft { ..sample.craft, fuel_kg, reserve_kg },
     band: Band { floor_km: F64(floor), ceiling_km: F64(floor + width) },
-    forbidden: periods,
+    forbidden: Periods(periods),
   }
 
   text = printed(plan, case)
