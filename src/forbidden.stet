@@ -7,12 +7,37 @@ pub data Period { from: Int, to: Int } where from <= to
 // A mission may have a period in every orbit, and every revolution asks about them. So the list is
 // private, and each question has a limit on its steps that doesn't depend on the list's length.
 pub type Periods { list: List<Period> }
+  // They're in time order, and none overlaps another.
+  claim is_in_order(@list)
 
 // The periods may overlap, and be in any order.
 pub fn Periods.new(given: [Period]) -> Periods {
   claim every at: Int { is_allowed(result, at) == is_outside(given, at) }
 
-  Periods { list: copy given }
+  sorted = given.sorted_by(period => period.from)
+  var list = List<Period>()
+  for done, period in sorted {
+    invariant is_in_order(list)
+    invariant every kept in list {
+      every later in done..sorted.size { kept.from <= sorted[later].from }
+    }
+
+    invariant every at: Int { is_outside(list, at) == is_outside(sorted[..done], at) }
+
+    if edit list.last() is some(last) and period.from <= last.to + 1 {
+      last.to = max(last.to, period.to)
+    } else {
+      list.push(period)
+    }
+  }
+
+  Periods { list }
+}
+
+spec fn is_in_order(periods: [Period]) -> Bool {
+  every later in 0..periods.size {
+    every earlier in 0..later { periods[earlier].to < periods[later].from }
+  }
 }
 
 spec fn is_outside(periods: [Period], at: Int) -> Bool {
@@ -30,7 +55,7 @@ pub fn Periods.are_over(self, at: Int) -> Bool {
   claim result == not go_on_to(self, at + 1)
   claim cost.steps() <= 100
 
-  @list.all(period => period.to <= at)
+  not (@list.last() is some(last) and at < last.to)
 }
 
 // Returns the first time from `soonest` to `latest` at which a burn is allowed, and so is another
@@ -75,7 +100,8 @@ fn Periods.covering(self, at: Int) -> Period? {
 
   claim cost.steps() <= 100
 
-  @list.first_where(period => period.from <= at <= period.to)
+  next = try @list.get(@list.partition_point(period => period.to < at))
+  if next.from <= at { next } else { none }
 }
 
 test "a pair waits until neither burn is in a period, though one may lie between them" {
@@ -86,4 +112,12 @@ test "a pair waits until neither burn is in a period, though one may lie between
   expect earliest_start(periods, 120, 200, 35) == 126
   expect earliest_start(periods, 120, 125, 35) is none
   expect earliest_start(Periods([]), 5, 5, 35) == 5
+}
+
+test "a period may lie inside another, overlap it or touch it" {
+  spans = [(150, 160), (100, 200), (201, 201), (190, 199), (203, 210), (205, 220)]
+  periods = Periods(spans.map(((from, to)) => Period { from, to }))
+  expect earliest_start(periods, 100, 300, 0) == 202
+  expect earliest_start(periods, 100, 300, 1) == 221
+  expect not periods.are_over(219) and periods.are_over(220)
 }
