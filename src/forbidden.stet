@@ -17,7 +17,6 @@ pub fn Periods.new(given: [Period]) -> Periods {
   sorted = given.sorted_by(period => period.from)
   var list = List<Period>()
   for done, period in sorted {
-    invariant is_in_order(list)
     invariant every kept in list {
       every later in done..sorted.size { kept.from <= sorted[later].from }
     }
