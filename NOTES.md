@@ -1,7 +1,12 @@
 # Notes
 
 ## Open questions about the spec
-None.
+- **Should a larger pair head for the band's middle when a low aim wouldn't keep the craft up?** The search
+  ends at the first try that reaches the band. Near 155 km, the revolution after that one can come down
+  before it gives an average, so no lift falls due and the report has no line about it. Take the example
+  with orbit 190 x 190, band 155 to 355, aim 165 and 60 kg of fuel. Dense air gets one pair and reenters
+  on March 1 with 56.8 kg, where a pair that headed for the middle would reach 288 km. The ticket's rule
+  stands, and README.md warns of it.
 
 ## Rules that must always hold
 1. Ordinary wobble never triggers a burn. Only a whole revolution's average below the band does:
@@ -78,7 +83,8 @@ None.
   is listed like any other pair, but is never swapped for a larger or smaller one.
 - The look ahead takes in a revolution that ends exactly 365 days after the chance.
 - Whether a lift has to wait goes by its usual or last pair. A larger or shrunken pair in its place
-  has its second burn at another time, so it may be put off with no line in the report, or start at once with one.
+  has its second burn at another time, so it may be put off with no line in the report, or start at once
+  with one.
 - A wait goes on until the next pair even if the average drifts back into the band. It gets its line
   even if the end of the forecast cuts that pair off.
 - The line that says that no pair fits comes after any waits. Where headroom puts lifts off, a lift is
