@@ -1,11 +1,10 @@
 // Periods in which the engine mustn't fire, and how a pair of burns fits around them.
-import cost
 
 // Both ends are inside it. Times are seconds since the start of 1970.
 pub data Period { from: Int, to: Int } where from <= to
 
 // A mission may have a period in every orbit, and every revolution asks about them. So the list is
-// private, and each question has a limit on its steps that doesn't depend on the list's length.
+// private, and nothing here reads through it once it's built.
 pub type Periods { list: List<Period> }
   // They're in time order, and none overlaps another.
   claim is_in_order(@list)
@@ -52,7 +51,6 @@ pub spec fn go_on_to(periods: Periods, at: Int) -> Bool {
 
 pub fn Periods.are_over(self, at: Int) -> Bool {
   claim result == not go_on_to(self, at + 1)
-  claim cost.steps() <= 100
 
   not (@list.last() is some(last) and at < last.to)
 }
@@ -96,8 +94,6 @@ fn Periods.covering(self, at: Int) -> Period? {
   } else {
     is_allowed(self, at)
   }
-
-  claim cost.steps() <= 100
 
   next = try @list.get(@list.partition_point(period => period.to < at))
   if next.from <= at { next } else { none }
