@@ -1,45 +1,26 @@
 # Notes
 
-## Open questions about the spec
-- **Should a larger pair head for the band's middle when a low aim wouldn't keep the craft up?** The search
-  ends at the first try that reaches the band. Near 155 km, the revolution after that one can come down
-  before it gives an average, so no lift falls due and the report has no line about it. Take the example
-  with orbit 190 x 190, band 155 to 355, aim 165 and 60 kg of fuel. Dense air gets one pair and reenters
-  on March 1 with 56.8 kg, where a pair that headed for the middle would reach 288 km. The ticket's rule
-  stands, and README.md warns of it.
-
 ## Rules that must always hold
-1. Ordinary wobble never triggers a burn. Only a whole revolution's average below the band does:
-   one that's been flown or, for an early pair, one that the look ahead finds.
-2. A pair of burns starts only if there's fuel for both, and the reserve is never touched.
+1. Only a whole revolution's average below the floor leads to a pair. Ordinary wobble never does, and nor
+   does being under the aim. For an early pair, it's an average that the look ahead finds, and whose
+   lift would have to wait without that pair.
+2. Every pair, whether usual, larger, shrunken, last or early, keeps to three things:
+   - It starts only if there's fuel for both burns without touching the reserve.
+   - Neither burn falls in a forbidden period.
+   - It never takes the average over the ceiling, at once or by a later drift, even to save the craft.
 3. Burns are listed in time order.
-4. No burn falls in a forbidden period.
-5. The fuel that's left is what was loaded, less what the listed burns used.
-6. Only air brings the orbit down. The arithmetic doesn't, however long the forecast.
-7. A lift never takes the average altitude over the top of the band, at once or by a later drift,
-   even to save the craft. So where one revolution loses tens of kilometers, the craft can reenter
-   with fuel aboard. This holds after a last pair and an early pair too.
-8. A sunken orbit gets its lift at the first second that's allowed, but for the exceptions below.
-9. The fuel is never said to have run out while what's above the reserve would pay for a lift that's
-   due, or for 10 m of it. It runs out at the first lift for which it would pay for neither, and no
-   burn comes after that. It only runs out when a lift is really due, even if an early pair spent
-   the last of it.
-10. A burn's fuel is worked from the mass that the craft has by then.
-11. A last pair is paid for in full without touching the reserve, and neither of its burns is in a
-    forbidden period.
-12. With `--lift-ahead`, a lift only has to wait if a pair was flown at or since the last chance
-    before it, or there was no chance for 365 days. The one exception is a pair that isn't started
-    because the craft would reenter before its second burn.
-13. A pair is only early if, without it, a whole revolution's average would call for a lift that has
-    to wait. So with nothing forbidden, `--lift-ahead` changes nothing.
-14. An early pair never touches the reserve, burns in a forbidden period, or takes the average over
-    the ceiling.
-15. Being under the aim never makes a lift due. That takes a whole revolution's average below the floor.
-16. The rules for `aim_km` change nothing for a mission without one: neither its answers nor its speed.
-17. No larger or shrunken pair touches the reserve, burns in a forbidden period or takes the average
-    over the ceiling.
-18. Until the fuel runs out, a lift that falls due is followed by a listed pair, or by the line that
-    says that no pair fits.
+4. A burn's fuel is worked from the mass that the craft has by then. The fuel that's left is what was
+   loaded, less what the listed burns used.
+5. Only air brings the orbit down. The arithmetic doesn't, however long the forecast.
+6. A lift that's due gets its pair at the first second that's allowed, but for the three exceptions in
+   README.md. Until the fuel runs out, it's followed by a listed pair, or by the line that says that no
+   pair fits.
+7. The fuel runs out at the first due lift for which what's above the reserve would pay for neither the
+   usual pair nor a climb of 10 m. It never runs out sooner, even if an early pair spent the last of it,
+   and no burn comes after that.
+8. With `--lift-ahead`, a lift only has to wait if a pair was flown at or since the last chance before
+   it, or there was no chance for 365 days. The one exception is a pair that isn't started because the
+   craft would reenter before its second burn.
 
 ## Other rules
 - Engine efficiency is the specific impulse, in seconds, and a burn is an instant. That suits a
@@ -57,6 +38,8 @@
   burn. It adds at most twice that much, and makes up to 30 tries, halving its range each time. The first
   that reaches the band ends it. If none does, the usual pair is flown, if it gets to its second burn.
   The band and the aim are as headroom has lowered them.
+- Where one revolution loses tens of kilometers, no pair may land in the band, and the craft can then
+  reenter with fuel aboard.
 - A pair that comes down counts as leaving the average at the reentry altitude. But if the usual pair
   would get to its second burn, a try that wouldn't is taken as too large, as is one that's too dear or
   has no start.
