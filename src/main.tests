@@ -1,9 +1,10 @@
 // These tests run the real main on a simulated machine, to try its input, options and exit codes.
 // The other main_*.tests files compare whole reports.
+import json
 import tasks
 import server/scenarios { CommandResult, run_command, start_command }
 import ./mission_files {
-  Band, Craft, MissionFile, Orbit, Period, Row, example_air, printing, run_on,
+  Band, Craft, DensityFactors, MissionFile, Orbit, Period, Row, example_air, printing, run_on,
 }
 import ./samples { changed, short_mission }
 
@@ -32,6 +33,45 @@ test "what the example's usual pairs leave over buys a last pair" with scenarios
 
 test "--lift-ahead holds the example's band through its forbidden period" with scenarios {
   expect run_on(example, "--until 2027-05-01 --lift-ahead") == printing("ahead_imager.txt")
+}
+
+test "every optional member is heeded, and the air's rows may come in any order" with scenarios {
+  mission = MissionFile {
+    orbit: Orbit {
+      perigee_km: 290.0,
+      apogee_km: 310.0,
+      inclination_deg: 97.4,
+      ascending_node_deg: 40.0,
+      argument_of_perigee_deg: 70.0,
+      true_anomaly_deg: -120.0,
+    },
+    band: Band { floor_km: 280.0, ceiling_km: 300.0 },
+    craft: Craft { fuel_kg: 2, reserve_kg: 1, drag_coefficient: 2.6 },
+    forbidden: [],
+    air: example_air.reversed(),
+    density_factors: DensityFactors { thin: 0.8, dense: 3.0 },
+    reentry_km: 150.0,
+  }
+
+  expect mission.run("") == printing("optional_members.txt")
+}
+
+test "times may have offsets and fractions, and periods may overlap in any order" with scenarios {
+  mission = MissionFile {
+    start: "2027-03-01T05:45:00.75+05:45",
+    orbit: Orbit { perigee_km: 360.0, apogee_km: 366.0, inclination_deg: 51.6 },
+    band: Band { floor_km: 390.0, ceiling_km: 410.0 },
+    craft: Craft { fuel_kg: 4, reserve_kg: 1 },
+    forbidden: [
+      Period { from: "2027-03-01T02:10:00Z", to: "2027-03-01T02:30:00Z" },
+      Period { from: "2027-03-01T01:50:01Z", to: "2027-03-01T01:55:00.9Z" },
+      Period { from: "2027-03-01T02:00:00+01:00", to: "2027-03-01T02:50:00+01:00" },
+      Period { from: "2027-03-01T01:10:00Z", to: "2027-03-01T01:20:00Z" },
+      Period { from: "2027-03-01T02:40:00Z", to: "2027-03-01T02:45:00Z" },
+    ],
+  }
+
+  expect mission.run("--until 2027-03-03") == printing("overlapping_periods.txt")
 }
 
 test "a forecast that starts near the end of the calendar stops there" with scenarios {
@@ -96,15 +136,40 @@ test "an aim on the floor or over the ceiling is refused" with scenarios {
   }
 }
 
+test "a misspelled member is refused, with the right spelling" with scenarios {
+  mission = MissionFile {
+    orbit: Orbit { perigee_km: 400.0, apogee_km: 410.0, inclination_deg: 51.6 },
+    band: Band { floor_km: 390.0, ceiling_km: 410.0 },
+    craft: Craft { fuel_kg: 4, reserve_kg: 1 },
+    forbidden: [],
+    reentry_km: 150.0,
+  }
+
+  expect run_on(json.encode(mission).replace("reentry_km", "reentry"), "") == CommandResult {
+    exit_code: 1,
+    stderr: "upkeep: line 1: reentry isn't allowed here. Did you mean reentry_km?\n",
+  }
+}
+
+test "a forecast that would end as it starts is refused" with scenarios {
+  mission = MissionFile {
+    start: "2027-03-01T00:00:00Z",
+    orbit: Orbit { perigee_km: 400.0, apogee_km: 410.0, inclination_deg: 51.6 },
+    band: Band { floor_km: 390.0, ceiling_km: 410.0 },
+    craft: Craft { fuel_kg: 4, reserve_kg: 1 },
+    forbidden: [],
+  }
+
+  expect mission.run("--until 2027-03-01") == CommandResult {
+    exit_code: 1,
+    stderr: "upkeep: --until must be after the start, 2027-03-01\n",
+  }
+}
+
 test "a mistake gets a message and an exit code, and no forecast" with scenarios {
   with_tool(() => {
     expect run_command("-", input: changed(`"area_m2": 2, `, ""))
       == CommandResult { exit_code: 1, stderr: "upkeep: \"craft.area_m2\": is needed\n" }
-    expect run_command("mission.json --until 2027-03-01") == CommandResult {
-      exit_code: 1,
-      stderr: "upkeep: --until must be after the start, 2027-03-01\n",
-    }
-
     expect run_command("x")
       == CommandResult { exit_code: 2, stderr: "upkeep: \"x\": no such file or folder\n" }
     expect run_command("mission.json --until soon").exit_code == 2

@@ -101,3 +101,27 @@ test "a pair that would overshoot a narrow band doesn't put later lifts off" wit
 
   expect mission.run("--until 2027-03-10") == printing("aim_narrow_band.txt")
 }
+
+// Only in thin air does it pass the ceiling.
+test "a last pair that overshoots the aim brings headroom about" with scenarios {
+  mission = MissionFile {
+    orbit: Orbit { perigee_km: 400.0, apogee_km: 400.0, inclination_deg: 0.0 },
+    band: Band { floor_km: 391.0, ceiling_km: 411.0, aim_km: 411.0 },
+    craft: Craft { fuel_kg: 4, reserve_kg: 3.1655 },
+    forbidden: [],
+  }
+
+  expect mission.run("--until 2027-03-02") == printing("aim_last_pair_overshoots.txt")
+}
+
+// In dense air, the revolution after the one that's in the band ends in reentry.
+test "a very low aim can lose a craft that has fuel" with scenarios {
+  mission = MissionFile {
+    orbit: Orbit { perigee_km: 190.0, apogee_km: 190.0, inclination_deg: 51.6 },
+    band: Band { floor_km: 155.0, ceiling_km: 355.0, aim_km: 165.0 },
+    craft: Craft { fuel_kg: 60, reserve_kg: 1 },
+    forbidden: [],
+  }
+
+  expect mission.run("--until 2027-03-02") == printing("aim_loses_craft.txt")
+}

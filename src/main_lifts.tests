@@ -103,3 +103,37 @@ test "the report says when a lift is due but no pair fits, with --lift-ahead too
   )
   expect mission.run(options) == printing(report)
 }
+
+test "a larger pair reaches a narrow band from far below it" with scenarios {
+  mission = MissionFile {
+    orbit: Orbit { perigee_km: 330.0, apogee_km: 330.0, inclination_deg: 51.6 },
+    band: Band { floor_km: 390.0, ceiling_km: 392.0 },
+    craft: Craft { fuel_kg: 6, reserve_kg: 1 },
+    forbidden: [],
+  }
+
+  expect mission.run("--until 2027-03-03") == printing("far_below_narrow_band.txt")
+}
+
+test "a craft that comes down in its first revolution has no average" with scenarios {
+  mission = MissionFile {
+    orbit: Orbit { perigee_km: 125.0, apogee_km: 125.0, inclination_deg: 51.6 },
+    band: Band { floor_km: 200.0, ceiling_km: 220.0 },
+    craft: Craft { fuel_kg: 4, reserve_kg: 1 },
+    forbidden: [],
+  }
+
+  expect mission.run("--until 2027-03-02") == printing("down_at_once.txt")
+}
+
+// README.md warns of this mission.
+test "a very low floor can lose a craft that has fuel" with scenarios {
+  mission = MissionFile {
+    orbit: Orbit { perigee_km: 200.0, apogee_km: 200.0, inclination_deg: 51.6 },
+    band: Band { floor_km: 175.0, ceiling_km: 275.0 },
+    craft: Craft { fuel_kg: 60, reserve_kg: 1, area_m2: 4.0 },
+    forbidden: [Period { from: "2027-04-10T00:00:00Z", to: "2027-04-20T00:00:00Z" }],
+  }
+
+  expect mission.run("--until 2027-03-02") == printing("floor_loses_craft.txt")
+}

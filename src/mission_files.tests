@@ -14,13 +14,17 @@ pub data MissionFile is Json {
   craft: Craft,
   forbidden: List<Period>,
   air: List<Row> = example_air,
+  density_factors: DensityFactors? = none,
+  reentry_km: F64? = none,
 }
 
 pub data Orbit is Json {
   perigee_km: F64,
   apogee_km: F64,
   inclination_deg: F64,
+  ascending_node_deg: F64? = none,
   argument_of_perigee_deg: F64? = none,
+  true_anomaly_deg: F64? = none,
 }
 
 pub data Band is Json { floor_km: F64, ceiling_km: F64, aim_km: F64? = none }
@@ -31,10 +35,12 @@ pub data Craft is Json {
   dry_mass_kg: Kg = 150,
   area_m2: F64 = 1.5,
   specific_impulse_s: F64 = 220.0,
+  drag_coefficient: F64? = none,
 }
 
 pub data Period is Json { from: Text, to: Text }
 pub data Row is Json { height_km: F64, kg_per_m3: F64 }
+pub data DensityFactors is Json { thin: F64, dense: F64 }
 
 pub const example_air: List<Row> = [
   Row { height_km: 120.0, kg_per_m3: 2.438e-8 },
