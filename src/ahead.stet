@@ -37,7 +37,7 @@ fn wait_ahead(mission: Mission, headroom_km: F64, flight: Flight) -> Int? {
 
     revolution = later.fly_revolution() catch _ { return none }
     if later.now > flight.now + look_ahead_seconds { return none }
-    if revolution.average_km < mission.band.trigger_km(headroom_km) {
+    if mission.band.lowered(headroom_km).calls_for_lift(revolution.average_km) {
       return if has_to_wait(mission, headroom_km, revolution, later) { later.now } else { none }
     }
 
@@ -65,7 +65,7 @@ pub fn has_to_wait(
 ) -> Bool {
   claim result == is_blocked(mission, headroom_km, revolution, flight)
 
-  revolution.average_km < mission.band.trigger_km(headroom_km)
+  mission.band.lowered(headroom_km).calls_for_lift(revolution.average_km)
     and pair_for(mission, headroom_km, revolution, flight) is some(pair)
     and not can_start(mission, pair)
 }
@@ -131,7 +131,7 @@ pub spec fn is_blocked(
   revolution: Revolution,
   flight: Flight,
 ) -> Bool {
-  revolution.average_km < mission.band.trigger_km(headroom_km)
+  revolution.average_km < mission.band.lowered(headroom_km).floor_km
     and pair_for(mission, headroom_km, revolution, flight) is some(pair)
     and not is_clear(mission, pair)
 }
@@ -147,7 +147,7 @@ pub spec fn next_wait(mission: Mission, headroom_km: F64, flight: Flight, latest
   (revolution, later) = try after_revolution(flight)
   if later.now > latest { return none }
   if is_blocked(mission, headroom_km, revolution, later) { return later.now }
-  if revolution.average_km < mission.band.trigger_km(headroom_km) { return none }
+  if revolution.average_km < mission.band.lowered(headroom_km).floor_km { return none }
   if is_chance(mission, headroom_km, revolution, later) { return none }
 
   next_wait(mission, headroom_km, later, latest)

@@ -1,9 +1,9 @@
 // Tries --lift-ahead at its edges, through whole forecasts.
+import ./band { Band }
 import ./craft { Craft, Kg }
 import ./flight { Conditions }
 import ./forbidden { Period, Periods }
 import ./forecast { Forecast, forecast }
-import ./lift { Band }
 import ./mission { Case, parse }
 import ./orbit { Elements }
 import ./samples { changed, oval_mission, short_mission }

@@ -5,7 +5,7 @@ import ./ahead {
 import ./craft { Kg }
 import ./flight { Conditions, Flight, Revolution, after_revolution }
 import ./forbidden { earliest_start, go_on_to, is_allowed }
-import ./lift { Band, is_highest, pays_for_10_m, plan_last_lift, plan_lift, still_climbs }
+import ./lift { is_highest, pays_for_10_m, plan_last_lift, plan_lift, still_climbs }
 import ./mission { Case, Mission }
 import ./schedule { Pair, Schedule }
 
@@ -14,8 +14,6 @@ part promises, waiting
 // How long a planned pair may wait for a forbidden period. After a longer wait, it's planned again
 // from a newer average. This is longer than any low orbit's revolution, so no chance is missed.
 const longest_wait_seconds = 3 * 3600
-
-const least_headroom_km = 0.01  // the finest altitude that the report shows
 
 // How many times the search for a larger lift halves its range. That takes 1,000 km down to 1 mm.
 const most_halvings = 30
@@ -64,7 +62,7 @@ pub fn forecast(mission: Mission, case: Case, end: Int) -> Forecast {
   // There's only headroom if the average goes over the ceiling with none, and with one step less.
   claim result.headroom_km == 0.0 or attempt(mission, case, end, 0.0).went_over
   claim result.headroom_km == 0.0 or any less_km: F64 {
-    identical(result.headroom_km, more_headroom(mission.band, less_km))
+    identical(result.headroom_km, mission.band.more_headroom(less_km))
       and attempt(mission, case, end, less_km).went_over
   }
 
@@ -76,12 +74,8 @@ pub fn forecast(mission: Mission, case: Case, end: Int) -> Forecast {
       return tried.outlook
     }
 
-    headroom_km = more_headroom(mission.band, headroom_km)
+    headroom_km = mission.band.more_headroom(headroom_km)
   }
-}
-
-fn more_headroom(band: Band, headroom_km: F64) -> F64 {
-  max(2.0 * headroom_km, max((band.ceiling_km - band.floor_km) / 10.0, least_headroom_km))
 }
 
 // An attempt stops as soon as an average goes over the ceiling after a lift.
@@ -221,25 +215,27 @@ fn Forecast.resized_pair(
       and may_replace(mission, @headroom_km, revolution, flight, usual, pair)
   }
 
-  band = mission.band
-  (low_km, high_km) = (band.trigger_km(@headroom_km), band.ceiling_km - @headroom_km)
-  (middle_km, aim_km) = ((low_km + high_km) / 2.0, band.lowered_aim_km(@headroom_km))
+  band = mission.band.lowered(@headroom_km)
   usual_km = average_after(flight, usual) else {
-    lack_km = middle_km - flight.conditions.reentry_km
+    lack_km = band.middle_km() - flight.conditions.reentry_km
     return @larger_pair(mission, revolution, flight, lack_km, is_rescue: true)
   }
 
-  if usual_km < low_km {
-    return @larger_pair(mission, revolution, flight, (aim_km else middle_km) - usual_km)
+  if usual_km < band.floor_km {
+    return @larger_pair(mission, revolution, flight, (band.aim_km else band.middle_km()) - usual_km)
   }
 
-  if not (usual_km > high_km) { return none }
+  if not (usual_km > band.ceiling_km) { return none }
 
-  cut_km = usual_km - (try aim_km) + shrink_margin_km
-  if not still_climbs(revolution, band, @headroom_km, -cut_km) { return none }
+  cut_km = usual_km - (try band.aim_km) + shrink_margin_km
+  if not still_climbs(revolution, mission.band, @headroom_km, -cut_km) { return none }
 
   pair = try @pair_with_extra(mission, revolution, flight, -cut_km)
-  if average_after(flight, pair) is some(km) and low_km <= km <= high_km { pair } else { none }
+  if average_after(flight, pair) is some(km) and band.floor_km <= km <= band.ceiling_km {
+    pair
+  } else {
+    none
+  }
 }
 
 // The air goes on pulling the orbit down while a pair waits and is flown. A higher orbit meets less
@@ -258,8 +254,7 @@ fn Forecast.larger_pair(
     @schedule.can_afford(pair) and reaches_band(mission, @headroom_km, revolution, flight, pair)
   }
 
-  band = mission.band
-  (low_km, high_km) = (band.trigger_km(@headroom_km), band.ceiling_km - @headroom_km)
+  band = mission.band.lowered(@headroom_km)
   var too_little_km = 0.0, too_much_km = 2.0 * lack_km
   for _ in 0..most_halvings {
     extra_km = (too_little_km + too_much_km) / 2.0
@@ -269,8 +264,8 @@ fn Forecast.larger_pair(
     }
 
     match average_after(flight, pair) {
-      some(km) if low_km <= km <= high_km => return pair
-      some(km) if km < low_km => too_little_km = extra_km
+      some(km) if band.floor_km <= km <= band.ceiling_km => return pair
+      some(km) if km < band.floor_km => too_little_km = extra_km
       // If the usual pair gets to its second burn, a larger one that doesn't has waited too long.
       none if is_rescue => too_little_km = extra_km
       else => too_much_km = extra_km

@@ -1,3 +1,4 @@
+import ./band { Band }
 import ./craft { Craft }
 import ./forbidden { Period, Periods }
 import ./mission { Mission, parse }
@@ -256,12 +257,6 @@ test "an aim that the average would drift up from gives way to the ceiling, and 
   expect long.averages is some(averages) and 1244.0 < averages.highest_km <= 1244.2
 }
 
-test "headroom begins at a tenth of the band or 10 m, and then doubles" {
-  wide = Band { floor_km: 400.0, ceiling_km: 420.0 }
-  expect more_headroom(wide, 0.0) == 2.0 and more_headroom(wide, 2.0) == 4.0
-  expect more_headroom(Band { ..wide, ceiling_km: 400.02 }, 0.0) == 0.01
-}
-
 type Perigee = Int where 350 <= it <= 1000
 type Ovality = Int where 0 <= it <= 1000
 type Degrees = Int where 0 <= it <= 180
@@ -379,7 +374,7 @@ test "while there's fuel, every pair puts the average back in the band" (
   outlook = forecast(Mission { ..plan, band }, case, plan.start + 2 * day)
 
   // A lift to an aim can overshoot at once, and the floor gives way if that takes much headroom.
-  low_km = if aim is none { floor_km } else { band.trigger_km(outlook.headroom_km) }
+  low_km = if aim is none { floor_km } else { band.lowered(outlook.headroom_km).floor_km }
   expect not outlook.schedule.pairs.is_empty()
   for pair in outlook.schedule.pairs {
     flight.fly_pair(pair)
@@ -446,7 +441,7 @@ fn could_be_saved(
   flight: Flight,
 ) -> Bool {
   (band, headroom_km) = (plan.band, outlook.headroom_km)
-  (low_km, high_km) = (band.trigger_km(headroom_km), band.ceiling_km - headroom_km)
+  (low_km, high_km) = (band.lowered(headroom_km).floor_km, band.ceiling_km - headroom_km)
   var extra_km = 0.0
   while extra_km < low_km + high_km - 2.0 * plan.reentry_km {
     pair = plan_lift(

@@ -1,35 +1,11 @@
 // Decides whether an orbit needs lifting, and works out the pair of burns that does it.
 import math { pi }
+import ./band { Band }
 import ./craft { Craft, Kg }
 import ./earth
 import ./flight { Revolution }
-import ./orbit { LowAltitude }
 import ./schedule { Burn, Pair }
 
-// Where the average altitude is to be held.
-pub data Band { floor_km: LowAltitude, ceiling_km: LowAltitude, aim_km: LowAltitude? = none }
-  where floor_km < ceiling_km, "floor_km must be below ceiling_km",
-    if aim_km is some(km) { floor_km < km <= ceiling_km } else { true },
-    "aim_km must be above floor_km, and at most ceiling_km"
-
-// Returns the average below which a lift is due, if lifts are to keep `headroom_km` clear under the
-// ceiling. That's the floor, unless it would leave a lift less than half the band's width to climb.
-pub fn Band.trigger_km(self, headroom_km: F64) -> F64 {
-  claim result <= @floor_km
-  claim if headroom_km <= (@ceiling_km - @floor_km) / 2.0 { result == @floor_km }
-
-  half_width = (@ceiling_km - @floor_km) / 2.0
-  if headroom_km > half_width { @floor_km - (headroom_km - half_width) } else { @floor_km }
-}
-
-// An aim gives way to headroom, but only as far as the lowered ceiling.
-pub fn Band.lowered_aim_km(self, headroom_km: F64) -> F64? {
-  min(try @aim_km, @ceiling_km - headroom_km)
-}
-
-// How much of the way to the ceiling a lift goes if the band has no aim. The transfer is worked out
-// for circles, so on a real orbit it's out by up to a few percent, and the rest is room for that.
-const reach = 0.9
 const standard_gravity = 9.80665  // m/s²
 
 const least_climb_km = 0.01  // of a last pair or an early one
@@ -49,21 +25,21 @@ pub fn plan_lift(
   headroom_km: F64 = 0.0,
   extra_km: F64 = 0.0,
 ) -> Pair? {
-  claim (result is not none) == (revolution.average_km < band.trigger_km(headroom_km))
+  claim (result is not none) == (revolution.average_km < band.lowered(headroom_km).floor_km)
   claim if result is some(pair) { is_worked_out(revolution, craft, mass_kg, start, pair) }
   claim if result is some(pair) {
     to = target_km(revolution, band, headroom_km, extra_km)
     identical(pair, hohmann(revolution, craft, mass_kg, start, to))
   }
 
-  if not (revolution.average_km < band.trigger_km(headroom_km)) { return none }
+  if not band.lowered(headroom_km).calls_for_lift(revolution.average_km) { return none }
 
   hohmann(revolution, craft, mass_kg, start, target_km(revolution, band, headroom_km, extra_km))
 }
 
 // Whether the usual transfer from this revolution climbs at least 10 m.
 pub fn has_room(revolution: Revolution, band: Band, headroom_km: F64) -> Bool {
-  usual_climb_km(revolution, band, headroom_km) >= least_climb_km
+  band.lowered(headroom_km).usual_climb_km(revolution.average_km) >= least_climb_km
 }
 
 // Whether a transfer that aims `extra_km` higher than usual, which may be negative, goes up at all.
@@ -204,13 +180,10 @@ pub spec fn is_highest(
 
 // Returns how far from the Earth's center a lift aims.
 fn target_km(revolution: Revolution, band: Band, headroom_km: F64, extra_km: F64) -> F64 {
-  earth.radius_km + revolution.average_km + usual_climb_km(revolution, band, headroom_km) + extra_km
-}
-
-fn usual_climb_km(revolution: Revolution, band: Band, headroom_km: F64) -> F64 {
-  aim_km = band.lowered_aim_km(headroom_km)
-    else return reach * (band.ceiling_km - headroom_km - revolution.average_km)
-  aim_km - revolution.average_km
+  earth.radius_km
+    + revolution.average_km
+    + band.lowered(headroom_km).usual_climb_km(revolution.average_km)
+    + extra_km
 }
 
 // Where the usual transfer goes, to within a millimeter. The limits are far beyond any low orbit.
@@ -224,7 +197,7 @@ pub proof fn goes_to_the_aim(revolution: Revolution, band: Band, headroom_km: F6
   }
 
   // Whatever the aim and the headroom, a lift that's due never heads down, or over the ceiling.
-  claim if revolution.average_km < band.trigger_km(headroom_km) {
+  claim if revolution.average_km < band.lowered(headroom_km).floor_km {
     revolution.average_km - 1e-6 <= to_km <= band.ceiling_km + 1e-6
   }
 }

@@ -1,6 +1,6 @@
 import ./air { Air, Row }
 import ./flight { Conditions, Flight }
-import ./orbit { Elements }
+import ./orbit { Elements, LowAltitude }
 
 const probe = Craft {
   dry_mass_kg: 500,
@@ -62,7 +62,7 @@ test "a lift to an aim that's a hair above the average never brakes" {
 test "headroom lowers a lift's aim, and beyond half the band's width puts the lift off" {
   revolution = circling_at(400.0)
   band = Band { floor_km: 401.0, ceiling_km: 411.0 }
-  expect [0.0, 5.0, 5.5, 7.0].map(km => band.trigger_km(km)) == [401.0, 401.0, 400.5, 399.0]
+  expect [0.0, 5.0, 5.5, 7.0].map(km => band.lowered(km).floor_km) == [401.0, 401.0, 400.5, 399.0]
   expect plan_lift(revolution, band, probe, 1000, 0, 7.0) is none
   expect plan_lift(revolution, band, probe, 1000, 0, 5.5)
     == plan_lift(revolution, Band { ..band, ceiling_km: 405.5 }, probe, 1000, 0)

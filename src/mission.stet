@@ -2,9 +2,9 @@
 import json { Json }
 import time
 import ./air { Air }
+import ./band { Band }
 import ./craft { Craft, Positive }
 import ./forbidden { Period, Periods }
-import ./lift { Band }
 import ./orbit { Elements, LowAltitude }
 
 pub type Case = thin | normal | dense

@@ -152,7 +152,7 @@ spec fn has_fuel(outlook: Forecast, lap: Lap) -> Bool {
 }
 
 spec fn is_due(mission: Mission, headroom_km: F64, lap: Lap) -> Bool {
-  lap.revolution.average_km < mission.band.trigger_km(headroom_km)
+  lap.revolution.average_km < mission.band.lowered(headroom_km).floor_km
 }
 
 spec fn lift_for(mission: Mission, headroom_km: F64, lap: Lap) -> Pair? {
@@ -256,7 +256,7 @@ pub spec fn may_replace(
   band = mission.band
   is_needed = match landing_km(flight, usual) {
     none => true
-    some(km) => km < band.trigger_km(headroom_km)
+    some(km) => km < band.lowered(headroom_km).floor_km
       or (band.aim_km is not none and km > band.ceiling_km - headroom_km)
   }
 
@@ -273,7 +273,7 @@ spec fn reaches_band(
 ) -> Bool {
   band = mission.band
   is_enough = landing_km(flight, flown) is some(km)
-    and band.trigger_km(headroom_km) <= km <= band.ceiling_km - headroom_km
+    and band.lowered(headroom_km).floor_km <= km <= band.ceiling_km - headroom_km
   is_enough and any extra_km: F64 {
     plan_lift(revolution, band, mission.craft, flight.mass_kg, flight.now, headroom_km, extra_km)
         is some(lift)

@@ -1,8 +1,8 @@
 // Checks the rules on the text that a planner reads, for generated missions.
+import ./band { Band }
 import ./craft { Craft, DryMass, Mass, Positive }
 import ./forbidden { Period, Periods }
 import ./forecast { forecast }
-import ./lift { Band }
 import ./mission { Case, DensityFactors, parse }
 import ./orbit { Elements }
 import ./samples { short_mission }
