@@ -3,7 +3,7 @@
 // Each function takes a flight, and the revolution that it has just ended.
 import ./flight { Flight, Revolution, after_revolution }
 import ./forbidden { earliest_start, go_on_to, is_allowed }
-import ./lift { has_room, pays_for_10_m, plan_affordable_lift }
+import ./lift { Departure, departure_of, pays_for_10_m }
 import ./mission { Mission }
 import ./schedule { Pair }
 
@@ -37,7 +37,7 @@ fn wait_ahead(mission: Mission, headroom_km: F64, flight: Flight) -> Int? {
 
     revolution = later.fly_revolution() catch _ { return none }
     if later.now > flight.now + look_ahead_seconds { return none }
-    if mission.band.lowered(headroom_km).calls_for_lift(revolution.average_km) {
+    if Departure(mission, headroom_km, revolution, later).is_due() {
       return if has_to_wait(mission, headroom_km, revolution, later) { later.now } else { none }
     }
 
@@ -50,7 +50,7 @@ fn chance(mission: Mission, headroom_km: F64, revolution: Revolution, flight: Fl
   claim (result is not none) == is_chance(mission, headroom_km, revolution, flight)
   claim result is none or identical(result, pair_for(mission, headroom_km, revolution, flight))
 
-  if not has_room(revolution, mission.band, headroom_km) { return none }
+  if not Departure(mission, headroom_km, revolution, flight).has_room() { return none }
 
   pair = try pair_for(mission, headroom_km, revolution, flight)
   if can_start(mission, pair) { pair } else { none }
@@ -65,7 +65,7 @@ pub fn has_to_wait(
 ) -> Bool {
   claim result == is_blocked(mission, headroom_km, revolution, flight)
 
-  mission.band.lowered(headroom_km).calls_for_lift(revolution.average_km)
+  Departure(mission, headroom_km, revolution, flight).is_due()
     and pair_for(mission, headroom_km, revolution, flight) is some(pair)
     and not can_start(mission, pair)
 }
@@ -81,18 +81,10 @@ pub fn pair_for(
   claim if result is some(pair) {
     pair.first.at == flight.now and flight.mass_kg - pair.fuel_kg() >= kept_kg
   } else {
-    not pays_for_10_m(
-      revolution,
-      mission.craft,
-      flight.mass_kg,
-      flight.now,
-      flight.mass_kg - kept_kg,
-    )
+    not pays_for_10_m(departure_of(mission, headroom_km, revolution, flight))
   }
 
-  Mission { band, craft, .. } = mission
-  usable_kg = flight.mass_kg - craft.dry_mass_kg - craft.reserve_kg
-  plan_affordable_lift(revolution, band, craft, flight.mass_kg, flight.now, headroom_km, usable_kg)
+  Departure(mission, headroom_km, revolution, flight).affordable().pair()
 }
 
 fn can_start(mission: Mission, pair: Pair) -> Bool {

@@ -33,8 +33,6 @@ pub fn Band.more_headroom(self, headroom_km: F64) -> F64 {
   max(2.0 * headroom_km, max((@ceiling_km - @floor_km) / 10.0, least_headroom_km))
 }
 
-pub fn LoweredBand.calls_for_lift(self, average_km: F64) -> Bool { average_km < @floor_km }
-
 pub fn LoweredBand.middle_km(self) -> F64 { (@floor_km + @ceiling_km) / 2.0 }
 
 // How much of the way to the ceiling a lift goes if the band has no aim. The transfer is worked out

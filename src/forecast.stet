@@ -5,7 +5,7 @@ import ./ahead {
 import ./craft { Kg }
 import ./flight { Conditions, Flight, Revolution, after_revolution }
 import ./forbidden { earliest_start, go_on_to, is_allowed }
-import ./lift { is_highest, pays_for_10_m, plan_last_lift, plan_lift, still_climbs }
+import ./lift { Departure, cost_kg, departure_of, is_highest, pays_for_10_m, spare_kg }
 import ./mission { Case, Mission }
 import ./schedule { Pair, Schedule }
 
@@ -162,9 +162,8 @@ fn Forecast.tend(
   @averages = widened(@averages, revolution.average_km)
   if mission.lifts_ahead { @track_waits(mission, revolution, flight) }
 
-  Mission { band, craft, .. } = mission
-  (mass_kg, now, usable_kg) = (flight.mass_kg, flight.now, @schedule.usable_kg())
-  lift = plan_lift(revolution, band, craft, mass_kg, now, @headroom_km) else {
+  departure = Departure(mission, @headroom_km, revolution, flight)
+  if not departure.is_due() {
     if not mission.lifts_ahead { return none }
 
     early = try early_pair(mission, @headroom_km, revolution, flight)
@@ -172,18 +171,18 @@ fn Forecast.tend(
     return early
   }
 
-  if @unmet_from is none { @unmet_from = now }
-  pair = if @schedule.can_afford(lift) {
-    usual = try when_allowed(mission, lift)
-    @resized_pair(mission, revolution, flight, usual) else usual
-  } else {
-    last = plan_last_lift(revolution, band, craft, mass_kg, now, @headroom_km, usable_kg) else {
-      @shortage = Shortage { at: now, needed_kg: lift.fuel_kg() }
+  if @unmet_from is none { @unmet_from = flight.now }
+  pair = match departure.affordable() {
+    :usual(lift) => {
+      usual = try when_allowed(mission, lift)
+      @resized_pair(mission, revolution, flight, usual) else usual
+    }
+    :last(lift) => try when_allowed(mission, lift)
+    :neither => {
+      @shortage = Shortage { at: flight.now, needed_kg: departure.usual_pair().fuel_kg() }
       @unmet_from = none
       return none
     }
-
-    try when_allowed(mission, last)
   }
 
   flight = try after_pair(flight, pair)
@@ -211,11 +210,12 @@ fn Forecast.resized_pair(
 ) -> Pair? {
   proved require flight.now <= usual.first.at
   claim if result is some(pair) {
-    @schedule.can_afford(pair)
+    cost_kg(pair) <= spare_kg(departure_of(mission, @headroom_km, revolution, flight))
       and may_replace(mission, @headroom_km, revolution, flight, usual, pair)
   }
 
-  band = mission.band.lowered(@headroom_km)
+  departure = Departure(mission, @headroom_km, revolution, flight)
+  band = departure.band
   usual_km = average_after(flight, usual) else {
     lack_km = band.middle_km() - flight.conditions.reentry_km
     return @larger_pair(mission, revolution, flight, lack_km, is_rescue: true)
@@ -228,9 +228,10 @@ fn Forecast.resized_pair(
   if not (usual_km > band.ceiling_km) { return none }
 
   cut_km = usual_km - (try band.aim_km) + shrink_margin_km
-  if not still_climbs(revolution, mission.band, @headroom_km, -cut_km) { return none }
+  radius_km = departure.usual_radius_km() - cut_km
+  if not (radius_km > departure.from_radius_km()) { return none }
 
-  pair = try @pair_with_extra(mission, revolution, flight, -cut_km)
+  pair = try flyable_pair(mission, departure, radius_km)
   if average_after(flight, pair) is some(km) and band.floor_km <= km <= band.ceiling_km {
     pair
   } else {
@@ -251,14 +252,16 @@ fn Forecast.larger_pair(
   is_rescue: Bool = false,
 ) -> Pair? {
   claim if result is some(pair) {
-    @schedule.can_afford(pair) and reaches_band(mission, @headroom_km, revolution, flight, pair)
+    cost_kg(pair) <= spare_kg(departure_of(mission, @headroom_km, revolution, flight))
+      and reaches_band(mission, @headroom_km, revolution, flight, pair)
   }
 
-  band = mission.band.lowered(@headroom_km)
+  departure = Departure(mission, @headroom_km, revolution, flight)
+  band = departure.band
   var too_little_km = 0.0, too_much_km = 2.0 * lack_km
   for _ in 0..most_halvings {
     extra_km = (too_little_km + too_much_km) / 2.0
-    pair = @pair_with_extra(mission, revolution, flight, extra_km) else {
+    pair = flyable_pair(mission, departure, departure.usual_radius_km() + extra_km) else {
       too_much_km = extra_km
       continue
     }
@@ -275,20 +278,10 @@ fn Forecast.larger_pair(
   none
 }
 
-// Returns a due lift's pair with its target `extra_km` higher, if it has a start and can be paid
-// for.
-fn Forecast.pair_with_extra(
-  self,
-  mission: Mission,
-  revolution: Revolution,
-  flight: Flight,
-  extra_km: F64,
-) -> Pair? {
-  Mission { band, craft, .. } = mission
-  lift = plan_lift(revolution, band, craft, flight.mass_kg, flight.now, @headroom_km, extra_km)
-    else panic("a lift is due")
-  pair = try when_allowed(mission, lift)
-  if @schedule.can_afford(pair) { pair } else { none }
+// Returns the pair to a circle of this radius, if it has a start and can be paid for.
+fn flyable_pair(mission: Mission, departure: Departure, radius_km: F64) -> Pair? {
+  pair = try when_allowed(mission, departure.pair_to(radius_km))
+  if departure.can_afford(pair) { pair } else { none }
 }
 
 // Puts a lift off until neither burn is forbidden. Returns none if that's too long a wait.

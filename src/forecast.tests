@@ -201,8 +201,7 @@ fn aiming_at_ceiling() -> Mission {
 // Leaves a milligram too little for the usual pair, so that a last pair overshoots in its place.
 fn with_last_pair(take plan: Mission) -> Mission {
   (revolution, flight) = after_revolution(launch(plan, :thin)) else panic("it goes round")
-  usual = plan_lift(revolution, plan.band, plan.craft, flight.mass_kg, flight.now)
-    else panic("it starts below the floor")
+  usual = Departure(plan, 0.0, revolution, flight).usual_pair()
   craft = Craft { ..plan.craft, reserve_kg: plan.craft.fuel_kg - usual.fuel_kg() + 0.000001 }
   Mission { ..plan, craft }
 }
@@ -229,8 +228,8 @@ test "a shrunken pair waits until its own burns are allowed" {
   plan.band = Band { floor_km: 400.0, ceiling_km: 800.0, aim_km: 800.0 }
   pair = forecast(plan, :thin, plan.start + day).schedule.pairs[0]
   (revolution, flight) = after_revolution(launch(plan, :thin)) else panic("it goes round")
-  usual = plan_lift(revolution, plan.band, plan.craft, flight.mass_kg, flight.now)
-  expect usual?.second.at == pair.second.at + 1
+  usual = Departure(plan, 0.0, revolution, flight).usual_pair()
+  expect usual.second.at == pair.second.at + 1
 
   at = each(pair.first.at, pair.second.at)
   plan.forbidden = Periods([Period { from: at, to: at }])
@@ -442,11 +441,12 @@ fn could_be_saved(
 ) -> Bool {
   (band, headroom_km) = (plan.band, outlook.headroom_km)
   (low_km, high_km) = (band.lowered(headroom_km).floor_km, band.ceiling_km - headroom_km)
+  if revolution.average_km >= low_km { return false }
+
+  departure = Departure(plan, headroom_km, revolution, flight)
   var extra_km = 0.0
   while extra_km < low_km + high_km - 2.0 * plan.reentry_km {
-    pair = plan_lift(
-      revolution, band, plan.craft, flight.mass_kg, flight.now, headroom_km, extra_km,
-    ) else return false
+    pair = departure.pair_to(departure.usual_radius_km() + extra_km)
     if outlook.schedule.can_afford(pair)
         and after_pair(flight, pair) is some(lifted)
         and after_revolution(lifted) is some((next, _))
@@ -520,8 +520,8 @@ test "a lift passes its aim by little more than the usual pair would fall short 
   for pair in outlook.schedule.pairs {
     var revolution = flight.fly_revolution()
     while flight.now < pair.first.at { revolution = flight.fly_revolution() }
-    usual = plan_lift(revolution, plan.band, plan.craft, flight.mass_kg, flight.now)
-      else panic("it was due")
+    usual = Departure(plan, 0.0, revolution, flight).usual_pair()
+    expect revolution.average_km < floor_km
     if after_pair(flight, usual) is some(lifted) and after_revolution(lifted) is some((next, _)) {
       short_km = max(aim_km - next.average_km, 0.0)
       expect average_after(flight, pair) is some(km)

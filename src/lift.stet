@@ -1,9 +1,13 @@
-// Decides whether an orbit needs lifting, and works out the pair of burns that does it.
+// Works out the pairs of burns that could lift an orbit, and which of them the fuel pays for.
+//
+// A radius is a distance from the Earth's center. Every other length here is an altitude or a
+// climb.
 import math { pi }
-import ./band { Band }
+import ./band { Band, LoweredBand }
 import ./craft { Craft, Kg }
 import ./earth
-import ./flight { Revolution }
+import ./flight { Flight, Revolution }
+import ./mission { Mission }
 import ./schedule { Burn, Pair }
 
 const standard_gravity = 9.80665  // m/s²
@@ -14,220 +18,137 @@ const least_climb_km = 0.01  // of a last pair or an early one
 // climb, but could leave milligrams unspent.
 const search_width_km = 1e-11
 
-// Returns the Hohmann transfer that this revolution calls for, if any, beginning at `start`. It
-// aims `extra_km` higher than usual, to make up for the air or for the transfer's own error.
-pub fn plan_lift(
-  revolution: Revolution,
-  band: Band,
-  craft: Craft,
-  mass_kg: Kg,
-  start: Int,
-  headroom_km: F64 = 0.0,
-  extra_km: F64 = 0.0,
-) -> Pair? {
-  claim (result is not none) == (revolution.average_km < band.lowered(headroom_km).floor_km)
-  claim if result is some(pair) { is_worked_out(revolution, craft, mass_kg, start, pair) }
-  claim if result is some(pair) {
-    to = target_km(revolution, band, headroom_km, extra_km)
-    identical(pair, hohmann(revolution, craft, mass_kg, start, to))
-  }
+// The end of a revolution, with all that's needed to work out a pair that starts there.
+pub data Departure { revolution: Revolution, at: Int, band: LoweredBand, craft: Craft, mass_kg: Kg }
 
-  if not band.lowered(headroom_km).calls_for_lift(revolution.average_km) { return none }
-
-  hohmann(revolution, craft, mass_kg, start, target_km(revolution, band, headroom_km, extra_km))
-}
-
-// Whether the usual transfer from this revolution climbs at least 10 m.
-pub fn has_room(revolution: Revolution, band: Band, headroom_km: F64) -> Bool {
-  band.lowered(headroom_km).usual_climb_km(revolution.average_km) >= least_climb_km
-}
-
-// Whether a transfer that aims `extra_km` higher than usual, which may be negative, goes up at all.
-pub fn still_climbs(revolution: Revolution, band: Band, headroom_km: F64, extra_km: F64) -> Bool {
-  target_km(revolution, band, headroom_km, extra_km) > earth.radius_km + revolution.average_km
-}
-
-// Returns the usual transfer from this revolution, whether or not a lift is due, or a last pair if
-// that's too dear. Returns none if `usable_kg` pays for neither.
-pub fn plan_affordable_lift(
-  revolution: Revolution,
-  band: Band,
-  craft: Craft,
-  mass_kg: Kg,
-  start: Int,
+pub fn Departure.new(
+  mission: Mission,
   headroom_km: F64,
-  usable_kg: Kg,
-) -> Pair? {
-  spec wanted =
-    hohmann(revolution, craft, mass_kg, start, target_km(revolution, band, headroom_km, 0.0))
-  claim if wanted.fuel_kg() <= usable_kg {
-    identical(result, some(wanted))
-  } else if result is some(pair) {
-    is_highest(revolution, craft, mass_kg, start, usable_kg, pair)
-  } else {
-    not pays_for_10_m(revolution, craft, mass_kg, start, usable_kg)
-  }
-
-  claim if result is some(pair) {
-    pair.fuel_kg() <= usable_kg and is_worked_out(revolution, craft, mass_kg, start, pair)
-  }
-
-  usual = hohmann(revolution, craft, mass_kg, start, target_km(revolution, band, headroom_km, 0.0))
-  if usual.fuel_kg() <= usable_kg { return usual }
-
-  plan_last_lift(revolution, band, craft, mass_kg, start, headroom_km, usable_kg)
-}
-
-// Returns the transfer that climbs highest on `usable_kg`, which is too little for the usual lift.
-// Returns none if it would climb less than 10 m.
-pub fn plan_last_lift(
   revolution: Revolution,
-  band: Band,
-  craft: Craft,
-  mass_kg: Kg,
-  start: Int,
-  headroom_km: F64,
-  usable_kg: Kg,
-) -> Pair? {
-  proved require hohmann(
+  flight: Flight,
+) -> Departure {
+  Departure {
     revolution,
-    craft,
-    mass_kg,
-    start,
-    target_km(revolution, band, headroom_km, 0.0),
-  ).fuel_kg() > usable_kg
-  claim (result is not none) == pays_for_10_m(revolution, craft, mass_kg, start, usable_kg)
-  claim if result is some(pair) {
-    pair.fuel_kg() <= usable_kg and is_highest(revolution, craft, mass_kg, start, usable_kg, pair)
+    at: flight.now,
+    band: mission.band.lowered(headroom_km),
+    craft: mission.craft,
+    mass_kg: flight.mass_kg,
+  }
+}
+
+pub fn Departure.is_due(self) -> Bool { @revolution.average_km < @band.floor_km }
+
+// Whether the usual pair climbs at least 10 m.
+pub fn Departure.has_room(self) -> Bool {
+  @band.usual_climb_km(@revolution.average_km) >= least_climb_km
+}
+
+// Whether the pair leaves the reserve untouched.
+pub fn Departure.can_afford(self, pair: Pair) -> Bool {
+  claim result == (cost_kg(pair) <= spare_kg(self))
+
+  pair.fuel_kg() <= @mass_kg - @craft.dry_mass_kg - @craft.reserve_kg
+}
+
+pub fn Departure.from_radius_km(self) -> F64 { earth.radius_km + @revolution.average_km }
+
+pub fn Departure.usual_radius_km(self) -> F64 {
+  @from_radius_km() + @band.usual_climb_km(@revolution.average_km)
+}
+
+pub fn Departure.usual_pair(self) -> Pair {
+  claim is_worked_out(self, result)
+  claim identical(result, @pair_to(@usual_radius_km()))
+
+  @pair_to(@usual_radius_km())
+}
+
+pub type Affordable = usual(Pair) | last(Pair) | neither
+
+pub fn Affordable.pair(self) -> Pair? {
+  match self {
+    :usual(pair) | :last(pair) => pair
+    :neither => none
+  }
+}
+
+// Returns the usual pair, or else a last pair if that's too dear, whether or not a lift is due.
+pub fn Departure.affordable(self) -> Affordable {
+  spec wanted = @pair_to(@usual_radius_km())
+  claim (result is :usual(_)) == (cost_kg(wanted) <= spare_kg(self))
+  claim match result {
+    :usual(pair) => identical(pair, wanted)
+    :last(pair) => is_highest(self, pair)
+    :neither => not pays_for_10_m(self)
   }
 
-  claim if result is some(pair) { is_worked_out(revolution, craft, mass_kg, start, pair) }
+  claim if result.pair() is some(pair) {
+    cost_kg(pair) <= spare_kg(self) and is_worked_out(self, pair)
+  }
 
-  var reached_km = earth.radius_km + revolution.average_km + least_climb_km
-  var best = hohmann(revolution, craft, mass_kg, start, reached_km)
-  if best.fuel_kg() > usable_kg { return none }
+  usual = @usual_pair()
+  if @can_afford(usual) { return :usual(usual) }
 
-  var too_far_km = target_km(revolution, band, headroom_km, 0.0)
-  while too_far_km - reached_km > search_width_km {
-    invariant identical(best, hohmann(revolution, craft, mass_kg, start, reached_km))
-    invariant best.fuel_kg() <= usable_kg
-    invariant is_worked_out(revolution, craft, mass_kg, start, best)
-    invariant not (reached_km < earth.radius_km + revolution.average_km + least_climb_km)
-    invariant hohmann(revolution, craft, mass_kg, start, too_far_km).fuel_kg() > usable_kg
+  if @last_pair() is some(last) { :last(last) } else { :neither }
+}
 
-    middle_km = reached_km + (too_far_km - reached_km) / 2.0
-    pair = hohmann(revolution, craft, mass_kg, start, middle_km)
-    if pair.fuel_kg() <= usable_kg {
-      reached_km = middle_km
+// Returns the pair that climbs highest on the spare fuel, or none if that's less than 10 m.
+fn Departure.last_pair(self) -> Pair? {
+  proved require cost_kg(@pair_to(@usual_radius_km())) > spare_kg(self)
+  claim (result is not none) == pays_for_10_m(self)
+  claim if result is some(pair) { cost_kg(pair) <= spare_kg(self) and is_highest(self, pair) }
+  claim if result is some(pair) { is_worked_out(self, pair) }
+
+  var paid_radius_km = @from_radius_km() + least_climb_km
+  var best = @pair_to(paid_radius_km)
+  if not @can_afford(best) { return none }
+
+  var too_dear_radius_km = @usual_radius_km()
+  while too_dear_radius_km - paid_radius_km > search_width_km {
+    invariant identical(best, @pair_to(paid_radius_km))
+    invariant cost_kg(best) <= spare_kg(self)
+    invariant is_worked_out(self, best)
+    invariant not (paid_radius_km < @from_radius_km() + least_climb_km)
+    invariant cost_kg(@pair_to(too_dear_radius_km)) > spare_kg(self)
+
+    radius_km = paid_radius_km + (too_dear_radius_km - paid_radius_km) / 2.0
+    pair = @pair_to(radius_km)
+    if @can_afford(pair) {
+      paid_radius_km = radius_km
       best = pair
     } else {
-      too_far_km = middle_km
+      too_dear_radius_km = radius_km
     }
   }
 
   best
 }
 
-// The pair is for this revolution and this start, and each burn is paid for at the mass that the
-// craft has as it fires.
-spec fn is_worked_out(
-  revolution: Revolution,
-  craft: Craft,
-  mass_kg: Kg,
-  start: Int,
-  pair: Pair,
-) -> Bool {
-  Pair { average_km, first, second, averts_wait_at } = pair
-  average_km == revolution.average_km
-    and averts_wait_at is none
-    and first.at == start
-    and first.fuel_kg == burn(craft, mass_kg, first.at, first.delta_v_m_s).fuel_kg
-    and second.fuel_kg
-      == burn(craft, mass_kg - first.fuel_kg, second.at, second.delta_v_m_s).fuel_kg
-}
-
-pub spec fn pays_for_10_m(
-  revolution: Revolution,
-  craft: Craft,
-  mass_kg: Kg,
-  start: Int,
-  usable_kg: Kg,
-) -> Bool {
-  to = earth.radius_km + revolution.average_km + 0.01
-  hohmann(revolution, craft, mass_kg, start, to).fuel_kg() <= usable_kg
-}
-
-// The pair is a transfer of at least 10 m, and one that's at most a millimeter higher is too dear.
-// The comparisons are negated since the prover doesn't know that an average is finite. `hohmann`
-// panics on any distance that isn't.
-pub spec fn is_highest(
-  revolution: Revolution,
-  craft: Craft,
-  mass_kg: Kg,
-  start: Int,
-  usable_kg: Kg,
-  pair: Pair,
-) -> Bool {
-  pays_for_10_m(revolution, craft, mass_kg, start, usable_kg) and any to: F64 {
-    identical(pair, hohmann(revolution, craft, mass_kg, start, to))
-      and not (to < earth.radius_km + revolution.average_km + 0.01)
-      and any too_far: F64 {
-        not (too_far - to > 1e-6)
-          and hohmann(revolution, craft, mass_kg, start, too_far).fuel_kg() > usable_kg
-      }
-  }
-}
-
-// Returns how far from the Earth's center a lift aims.
-fn target_km(revolution: Revolution, band: Band, headroom_km: F64, extra_km: F64) -> F64 {
-  earth.radius_km
-    + revolution.average_km
-    + band.lowered(headroom_km).usual_climb_km(revolution.average_km)
-    + extra_km
-}
-
-// Where the usual transfer goes, to within a millimeter. The limits are far beyond any low orbit.
-pub proof fn goes_to_the_aim(revolution: Revolution, band: Band, headroom_km: F64) {
-  require 0.0 <= revolution.average_km <= 1e5 and 0.0 <= headroom_km <= 1e5
-
-  spec to_km = target_km(revolution, band, headroom_km, 0.0) - earth.radius_km
-  spec lowered_km = band.ceiling_km - headroom_km
-  claim if band.aim_km is some(km) {
-    (to_km - if km <= lowered_km { km } else { lowered_km }).abs() <= 1e-6
-  }
-
-  // Whatever the aim and the headroom, a lift that's due never heads down, or over the ceiling.
-  claim if revolution.average_km < band.lowered(headroom_km).floor_km {
-    revolution.average_km - 1e-6 <= to_km <= band.ceiling_km + 1e-6
-  }
-}
-
-// Returns the transfer from the revolution's average to a circle `to` km from the Earth's center.
+// Returns the Hohmann transfer from the revolution's average to a circle of this radius.
 //
 // Two nearly equal burns, half an orbit apart, leave the orbit's shape as it was. So the pair can
 // begin at any point of the orbit.
-fn hohmann(revolution: Revolution, craft: Craft, mass_kg: Kg, start: Int, to: F64) -> Pair {
-  claim is_worked_out(revolution, craft, mass_kg, start, result)
+pub fn Departure.pair_to(self, to_radius_km: F64) -> Pair {
+  claim is_worked_out(self, result)
 
-  average_km = revolution.average_km
-  from = earth.radius_km + average_km
+  (from, to) = (@from_radius_km(), to_radius_km)
   transfer = (from + to) / 2.0
   half_period = pi * (transfer.powi(3) / earth.gravity_parameter).sqrt()
   coast_seconds = half_period.round().to_int(1, 86_400) else panic("a low orbit takes a few hours")
 
-  first = burn(craft, mass_kg, start, speed_m_s(from, transfer) - speed_m_s(from, from))
+  first = burn(@craft, @mass_kg, @at, speed_m_s(from, transfer) - speed_m_s(from, from))
   second = burn(
-    craft,
-    mass_kg - first.fuel_kg,
-    start + coast_seconds,
+    @craft,
+    @mass_kg - first.fuel_kg,
+    @at + coast_seconds,
     speed_m_s(to, to) - speed_m_s(to, transfer),
   )
-  Pair { average_km, first, second }
+  Pair { average_km: @revolution.average_km, first, second }
 }
 
 // The vis-viva equation.
-fn speed_m_s(distance_km: F64, semi_major_axis_km: F64) -> F64 {
-  1000.0 * (earth.gravity_parameter * (2.0 / distance_km - 1.0 / semi_major_axis_km)).sqrt()
+fn speed_m_s(radius_km: F64, semi_major_axis_km: F64) -> F64 {
+  1000.0 * (earth.gravity_parameter * (2.0 / radius_km - 1.0 / semi_major_axis_km)).sqrt()
 }
 
 // The rocket equation. The fuel is rounded up, so the schedule never counts on more than is there.
@@ -236,4 +157,73 @@ fn burn(craft: Craft, mass_kg: Kg, at: Int, delta_v_m_s: F64) -> Burn {
   spent_share = -(-delta_v_m_s / exhaust_m_s).expm1()
   fuel_kg = Kg.from_float(F64(mass_kg) * spent_share, :up) else panic("it's a share of the mass")
   Burn { at, delta_v_m_s, fuel_kg }
+}
+
+// What the claims mean.
+
+pub spec fn departure_of(
+  mission: Mission,
+  headroom_km: F64,
+  revolution: Revolution,
+  flight: Flight,
+) -> Departure {
+  band = mission.band.lowered(headroom_km)
+  Departure { revolution, at: flight.now, band, craft: mission.craft, mass_kg: flight.mass_kg }
+}
+
+pub spec fn cost_kg(pair: Pair) -> Kg { pair.first.fuel_kg + pair.second.fuel_kg }
+
+pub spec fn spare_kg(departure: Departure) -> Kg {
+  departure.mass_kg - departure.craft.dry_mass_kg - departure.craft.reserve_kg
+}
+
+// The pair is for this revolution and this start, and each burn is paid for at the mass that the
+// craft has as it fires.
+spec fn is_worked_out(departure: Departure, pair: Pair) -> Bool {
+  Departure { revolution, at, craft, mass_kg, .. } = departure
+  Pair { average_km, first, second, averts_wait_at } = pair
+  average_km == revolution.average_km
+    and averts_wait_at is none
+    and first.at == at
+    and first.fuel_kg == burn(craft, mass_kg, first.at, first.delta_v_m_s).fuel_kg
+    and second.fuel_kg
+      == burn(craft, mass_kg - first.fuel_kg, second.at, second.delta_v_m_s).fuel_kg
+}
+
+pub spec fn pays_for_10_m(departure: Departure) -> Bool {
+  radius_km = earth.radius_km + departure.revolution.average_km + 0.01
+  cost_kg(departure.pair_to(radius_km)) <= spare_kg(departure)
+}
+
+// The pair is a transfer of at least 10 m, and one that's at most a millimeter higher is too dear.
+// The comparisons are negated since the prover doesn't know that an average is finite. `pair_to`
+// panics on any radius that isn't.
+pub spec fn is_highest(departure: Departure, pair: Pair) -> Bool {
+  pays_for_10_m(departure) and any radius_km: F64 {
+    identical(pair, departure.pair_to(radius_km))
+      and not (radius_km < earth.radius_km + departure.revolution.average_km + 0.01)
+      and any too_dear_radius_km: F64 {
+        not (too_dear_radius_km - radius_km > 1e-6)
+          and cost_kg(departure.pair_to(too_dear_radius_km)) > spare_kg(departure)
+      }
+  }
+}
+
+// Where the usual pair goes, to within a millimeter. The limits are far beyond any low orbit.
+pub proof fn goes_to_the_aim(departure: Departure, band: Band, headroom_km: F64) {
+  spec average_km = departure.revolution.average_km
+
+  require identical(departure.band, band.lowered(headroom_km))
+  require 0.0 <= average_km <= 1e5 and 0.0 <= headroom_km <= 1e5
+
+  spec to_km = departure.usual_radius_km() - earth.radius_km
+  spec lowered_km = band.ceiling_km - headroom_km
+  claim if band.aim_km is some(km) {
+    (to_km - if km <= lowered_km { km } else { lowered_km }).abs() <= 1e-6
+  }
+
+  // Whatever the aim and the headroom, a lift that's due never heads down, or over the ceiling.
+  claim if average_km < departure.band.floor_km {
+    average_km - 1e-6 <= to_km <= band.ceiling_km + 1e-6
+  }
 }

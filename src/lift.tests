@@ -1,5 +1,5 @@
 import ./air { Air, Row }
-import ./flight { Conditions, Flight }
+import ./flight { Conditions }
 import ./orbit { Elements, LowAltitude }
 
 const probe = Craft {
@@ -28,9 +28,23 @@ fn circling_at(km: LowAltitude) -> Revolution {
   flight.fly_revolution()
 }
 
+fn probe_after(
+  revolution: Revolution,
+  band: Band,
+  at: Int = 0,
+  headroom_km: F64 = 0.0,
+) -> Departure {
+  Departure { revolution, at, band: band.lowered(headroom_km), craft: probe, mass_kg: 1000 }
+}
+
+fn due_pair(departure: Departure) -> Pair {
+  expect departure.is_due()
+  departure.usual_pair()
+}
+
 test "a lift from 400 to 490 km matches the textbook's formulas" {
   band = Band { floor_km: 450.0, ceiling_km: 500.0 }
-  pair = plan_lift(circling_at(400.0), band, probe, 1000, 7) else panic("it's below the floor")
+  pair = due_pair(probe_after(circling_at(400.0), band, at: 7))
   expect pair.first.at == 7 and pair.second.at == 7 + 2805
   expect pair.first.delta_v_m_s.is_near(25.2463, 0.001)
   expect pair.second.delta_v_m_s.is_near(25.1632, 0.001)
@@ -41,13 +55,13 @@ test "a lift from 400 to 490 km matches the textbook's formulas" {
 test "an average that's exactly on the floor needs no lift" {
   revolution = circling_at(400.0)
   band = Band { floor_km: revolution.average_km, ceiling_km: 500.0 }
-  expect plan_lift(revolution, band, probe, 1000, 0) is none
+  expect not probe_after(revolution, band).is_due()
 }
 
 test "an average that's under the aim, but not the floor, needs no lift" {
   revolution = circling_at(400.0)
   band = Band { floor_km: revolution.average_km, ceiling_km: 500.0, aim_km: each(400.5, 500.0) }
-  expect plan_lift(revolution, band, probe, 1000, 0) is none
+  expect not probe_after(revolution, band).is_due()
 }
 
 test "a lift to an aim that's a hair above the average never brakes" {
@@ -55,7 +69,7 @@ test "a lift to an aim that's a hair above the average never brakes" {
   hair_km = each(1e-13, 1e-12, 1e-9, 1e-3)
   floor_km = revolution.average_km + hair_km
   band = Band { floor_km, ceiling_km: 500.0, aim_km: floor_km + hair_km }
-  pair = plan_lift(revolution, band, probe, 1000, 0) else panic("it's below the floor")
+  pair = due_pair(probe_after(revolution, band))
   expect pair.first.delta_v_m_s >= 0.0 and pair.second.delta_v_m_s >= 0.0
 }
 
@@ -63,17 +77,17 @@ test "headroom lowers a lift's aim, and beyond half the band's width puts the li
   revolution = circling_at(400.0)
   band = Band { floor_km: 401.0, ceiling_km: 411.0 }
   expect [0.0, 5.0, 5.5, 7.0].map(km => band.lowered(km).floor_km) == [401.0, 401.0, 400.5, 399.0]
-  expect plan_lift(revolution, band, probe, 1000, 0, 7.0) is none
-  expect plan_lift(revolution, band, probe, 1000, 0, 5.5)
-    == plan_lift(revolution, Band { ..band, ceiling_km: 405.5 }, probe, 1000, 0)
+  expect not probe_after(revolution, band, headroom_km: 7.0).is_due()
+  expect due_pair(probe_after(revolution, band, headroom_km: 5.5))
+    == due_pair(probe_after(revolution, Band { ..band, ceiling_km: 405.5 }))
 }
 
 test "headroom only lowers an aim that's above the lowered ceiling" {
   revolution = circling_at(400.0)
   band = Band { floor_km: 405.0, ceiling_km: 415.0, aim_km: 412.0 }
   (headroom_km, aim_km) = each((1.0, 412.0), (3.0, 412.0), (4.0, 411.0), (8.0, 407.0))
-  expect plan_lift(revolution, band, probe, 1000, 0, headroom_km)
-    == (plan_lift(revolution, Band { ..band, aim_km }, probe, 1000, 0) else panic("it's too low"))
+  expect due_pair(probe_after(revolution, band, headroom_km: headroom_km))
+    == due_pair(probe_after(revolution, Band { ..band, aim_km }))
 }
 
 type Perigee = Int where 150 <= it <= 2000
@@ -103,7 +117,7 @@ test "a lift ends just under the ceiling, from any orbit and any point on it" (
   if room_km < 1.0 { return }
 
   band = Band { floor_km: ceiling_km - 0.5, ceiling_km }
-  pair = plan_lift(before, band, probe, 1000, flight.now + wait_seconds) else panic("it's too low")
+  pair = due_pair(probe_after(before, band, at: flight.now + wait_seconds))
   flight.fly_pair(pair)
   expect flight.now == pair.second.at and flight.mass_kg == 1000 - pair.fuel_kg()
 
@@ -117,7 +131,7 @@ test "a lift doesn't overshoot from an oval orbit with a kilometer of room" {
   var flight = without_drag(elements, air)
   before = flight.fly_revolution()
   band = Band { floor_km: before.average_km + 0.5, ceiling_km: before.average_km + 1.0 }
-  flight.fly_pair(plan_lift(before, band, probe, 1000, flight.now) else panic("it's too low"))
+  flight.fly_pair(due_pair(probe_after(before, band, at: flight.now)))
   expect band.floor_km < flight.fly_revolution().average_km <= band.ceiling_km
 }
 
@@ -125,7 +139,7 @@ test "a hopeless engine would need the craft's whole mass, and no more" (milligr
   mass_kg = Kg.units(milligrams + Int(1))
   hopeless = Craft { ..probe, specific_impulse_s: 1e-9 }
   band = Band { floor_km: 450.0, ceiling_km: 500.0 }
-  pair = plan_lift(circling_at(400.0), band, hopeless, mass_kg, 0) else panic("it's too low")
+  pair = due_pair(Departure { ..probe_after(circling_at(400.0), band), craft: hopeless, mass_kg })
   expect pair.fuel_kg() == mass_kg
 }
 
@@ -159,9 +173,10 @@ test "a last pair is paid for, and one that's a millimeter higher wouldn't be" (
   band = Band { floor_km: F64(height_km) - 0.5, ceiling_km: F64(min(height_km + rise_km, 2000)) }
   craft = Craft { ..probe, specific_impulse_s: F64(impulse) }
   mass_kg = Kg.units(1_000_000 * Int(10).pow(size))
-  usual = plan_lift(revolution, band, craft, mass_kg, 7) else panic("it's too low")
-  usable_kg = Kg.units(usual.fuel_kg().units * thousandths / 1000)
-  last = plan_last_lift(revolution, band, craft, mass_kg, 7, 0.0, usable_kg) else {
+  var departure = Departure { ..probe_after(revolution, band, at: 7), craft, mass_kg }
+  usable_kg = Kg.units(due_pair(departure).fuel_kg().units * thousandths / 1000)
+  departure.craft = Craft { ..craft, dry_mass_kg: mass_kg - usable_kg }
+  last = departure.last_pair() else {
     expect textbook_kg(craft, mass_kg, average_km, 0.010001) > usable_kg
     return
   }

@@ -93,12 +93,12 @@ spec fn listed_pair(lap: Lap, end: Int) -> Pair? {
 pub spec fn lifts_when_due(mission: Mission, outlook: Forecast) -> Bool {
   every lap in outlook.laps {
     if has_fuel(outlook, lap) and is_due(mission, outlook.headroom_km, lap) {
-      lift_for(mission, outlook.headroom_km, lap) is some(lift)
-        and if cost_kg(lift) <= spare_kg(mission, lap) {
-          takes_first_chance(mission, outlook.headroom_km, lap, lift)
-        } else {
-          spends_the_rest(mission, outlook.headroom_km, lap)
-        }
+      departure = departure_after(mission, outlook.headroom_km, lap)
+      if cost_kg(departure.usual_pair()) <= spare_kg(departure) {
+        takes_first_chance(mission, outlook.headroom_km, lap, departure.usual_pair())
+      } else {
+        spends_the_rest(mission, outlook.headroom_km, lap)
+      }
     } else if has_fuel(outlook, lap) and mission.lifts_ahead {
       lifts_early(mission, outlook.headroom_km, lap)
     } else {
@@ -114,18 +114,13 @@ pub spec fn runs_out_when_due(mission: Mission, outlook: Forecast) -> Bool {
   is_last = every pair in outlook.schedule.pairs { pair.second.at < shortage.at }
   is_aloft = not (outlook.reentry is some(reentry) and reentry <= shortage.at)
   is_last and is_aloft and any lap in outlook.laps {
+    departure = departure_after(mission, outlook.headroom_km, lap)
     lap.ended.now == shortage.at
       and lap.revolution.average_km < mission.band.floor_km
-      and lift_for(mission, outlook.headroom_km, lap) is some(lift)
-      and shortage.needed_kg == cost_kg(lift)
-      and shortage.needed_kg > spare_kg(mission, lap)
-      and not pays_for_10_m(
-        lap.revolution,
-        mission.craft,
-        lap.ended.mass_kg,
-        lap.ended.now,
-        spare_kg(mission, lap),
-      )
+      and is_due(mission, outlook.headroom_km, lap)
+      and shortage.needed_kg == cost_kg(departure.usual_pair())
+      and shortage.needed_kg > spare_kg(departure)
+      and not pays_for_10_m(departure)
   }
 }
 
@@ -155,15 +150,8 @@ spec fn is_due(mission: Mission, headroom_km: F64, lap: Lap) -> Bool {
   lap.revolution.average_km < mission.band.lowered(headroom_km).floor_km
 }
 
-spec fn lift_for(mission: Mission, headroom_km: F64, lap: Lap) -> Pair? {
-  flight = lap.ended
-  plan_lift(lap.revolution, mission.band, mission.craft, flight.mass_kg, flight.now, headroom_km)
-}
-
-spec fn cost_kg(pair: Pair) -> Kg { pair.first.fuel_kg + pair.second.fuel_kg }
-
-spec fn spare_kg(mission: Mission, lap: Lap) -> Kg {
-  lap.ended.mass_kg - mission.craft.dry_mass_kg - mission.craft.reserve_kg
+spec fn departure_after(mission: Mission, headroom_km: F64, lap: Lap) -> Departure {
+  departure_of(mission, headroom_km, lap.revolution, lap.ended)
 }
 
 // There are two excuses for no pair: every start in the next three hours is forbidden, or the craft
@@ -178,10 +166,10 @@ spec fn takes_first_chance(mission: Mission, headroom_km: F64, lap: Lap, lift: P
 // A last pair climbs as high as the spare fuel allows. It has the same two excuses, and is never
 // swapped for another.
 spec fn spends_the_rest(mission: Mission, headroom_km: F64, lap: Lap) -> Bool {
-  (flight, usable_kg) = (lap.ended, spare_kg(mission, lap))
+  (flight, departure) = (lap.ended, departure_after(mission, headroom_km, lap))
   last = pair_for(mission, headroom_km, lap.revolution, flight) else return false
-  cost_kg(last) <= usable_kg
-    and is_highest(lap.revolution, mission.craft, flight.mass_kg, flight.now, usable_kg, last)
+  cost_kg(last) <= spare_kg(departure)
+    and is_highest(departure, last)
     and if at_first_chance(mission, flight.now, last) is some(pair)
         and after_pair(flight, pair) is not none {
           identical(lap.pair, some(pair))
@@ -274,10 +262,9 @@ spec fn reaches_band(
   band = mission.band
   is_enough = landing_km(flight, flown) is some(km)
     and band.lowered(headroom_km).floor_km <= km <= band.ceiling_km - headroom_km
-  is_enough and any extra_km: F64 {
-    plan_lift(revolution, band, mission.craft, flight.mass_kg, flight.now, headroom_km, extra_km)
-        is some(lift)
-      and identical(at_first_chance(mission, flight.now, lift), some(flown))
+  departure = departure_of(mission, headroom_km, revolution, flight)
+  is_enough and any radius_km: F64 {
+    identical(at_first_chance(mission, flight.now, departure.pair_to(radius_km)), some(flown))
   }
 }
 
