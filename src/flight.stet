@@ -69,6 +69,17 @@ pub fn Flight.fly_pair(edit self, pair: Pair) {
   @fly_burn(pair.second)
 }
 
+// Tries the pair on a copy of the flight. Returns none if the craft would reenter before the second
+// burn, since it's then no use starting.
+pub fn after_pair(flight: Flight, pair: Pair) -> Flight? {
+  proved require flight.now <= pair.first.at
+  claim if result is some(later) { later.now == pair.second.at }
+
+  var trial = flight
+  trial.fly_pair(pair) catch _ { return none }
+  trial
+}
+
 fn Flight.fly_burn(edit self, burn: Burn) {
   while @now < burn.at { _ = @step(min(burn.at - @now, step_seconds)) }
   @state.velocity *= 1.0 + burn.delta_v_m_s / 1000.0 / @state.velocity.length()

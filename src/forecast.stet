@@ -2,23 +2,15 @@
 import ./ahead {
   early_pair, has_to_wait, is_blocked, is_chance, is_clear, next_wait, pair_for, pair_to_fly_early,
 }
+import ./choice { DueLift, at_first_chance, may_replace }
 import ./craft { Kg }
-import ./flight { Conditions, Flight, Revolution, after_revolution }
+import ./flight { Conditions, Flight, Revolution, after_pair, after_revolution }
 import ./forbidden { earliest_start, go_on_to, is_allowed }
 import ./lift { Departure, cost_kg, departure_of, is_highest, pays_for_10_m, spare_kg }
 import ./mission { Case, Mission }
 import ./schedule { Pair, Schedule }
 
 part promises, waiting
-
-// How long a planned pair may wait for a forbidden period. After a longer wait, it's planned again
-// from a newer average. This is longer than any low orbit's revolution, so no chance is missed.
-const longest_wait_seconds = 3 * 3600
-
-// How many times the search for a larger lift halves its range. That takes 1,000 km down to 1 mm.
-const most_halvings = 30
-
-const shrink_margin_km = 0.01  // how far under the aim a shrunken pair should land
 
 // The first lift for which there's too little fuel even for a last pair.
 pub data Shortage { at: Int, needed_kg: Kg }  // The usual pair needs this much.
@@ -162,8 +154,7 @@ fn Forecast.tend(
   @averages = widened(@averages, revolution.average_km)
   if mission.lifts_ahead { @track_waits(mission, revolution, flight) }
 
-  departure = Departure(mission, @headroom_km, revolution, flight)
-  if not departure.is_due() {
+  if not Departure(mission, @headroom_km, revolution, flight).is_due() {
     if not mission.lifts_ahead { return none }
 
     early = try early_pair(mission, @headroom_km, revolution, flight)
@@ -172,14 +163,11 @@ fn Forecast.tend(
   }
 
   if @unmet_from is none { @unmet_from = flight.now }
-  pair = match departure.affordable() {
-    :usual(lift) => {
-      usual = try when_allowed(mission, lift)
-      @resized_pair(mission, revolution, flight, usual) else usual
-    }
-    :last(lift) => try when_allowed(mission, lift)
-    :neither => {
-      @shortage = Shortage { at: flight.now, needed_kg: departure.usual_pair().fuel_kg() }
+  pair = match DueLift { mission, headroom_km: @headroom_km, revolution, flight }.choice() {
+    :fly(chosen) => chosen
+    :no_start => return none
+    :out_of_fuel(needed_kg) => {
+      @shortage = Shortage { at: flight.now, needed_kg }
       @unmet_from = none
       return none
     }
@@ -197,118 +185,6 @@ fn Forecast.track_waits(edit self, mission: Mission, revolution: Revolution, fli
   } else if has_to_wait(mission, @headroom_km, revolution, flight) {
     @waits.push(Wait { from: flight.now, lowest_km: revolution.average_km })
   }
-}
-
-// Returns a larger or smaller pair that puts the next average in the band, if the usual one would
-// miss it. Returns none if there's no need, or if none is found that can be paid for and flown.
-fn Forecast.resized_pair(
-  self,
-  mission: Mission,
-  revolution: Revolution,
-  flight: Flight,
-  usual: Pair,
-) -> Pair? {
-  proved require flight.now <= usual.first.at
-  claim if result is some(pair) {
-    cost_kg(pair) <= spare_kg(departure_of(mission, @headroom_km, revolution, flight))
-      and may_replace(mission, @headroom_km, revolution, flight, usual, pair)
-  }
-
-  departure = Departure(mission, @headroom_km, revolution, flight)
-  band = departure.band
-  usual_km = average_after(flight, usual) else {
-    lack_km = band.middle_km() - flight.conditions.reentry_km
-    return @larger_pair(mission, revolution, flight, lack_km, is_rescue: true)
-  }
-
-  if usual_km < band.floor_km {
-    return @larger_pair(mission, revolution, flight, (band.aim_km else band.middle_km()) - usual_km)
-  }
-
-  if not (usual_km > band.ceiling_km) { return none }
-
-  cut_km = usual_km - (try band.aim_km) + shrink_margin_km
-  radius_km = departure.usual_radius_km() - cut_km
-  if not (radius_km > departure.from_radius_km()) { return none }
-
-  pair = try flyable_pair(mission, departure, radius_km)
-  if average_after(flight, pair) is some(km) and band.floor_km <= km <= band.ceiling_km {
-    pair
-  } else {
-    none
-  }
-}
-
-// The air goes on pulling the orbit down while a pair waits and is flown. A higher orbit meets less
-// air, so the size that makes up for that is only known by flying. The first try adds `lack_km`.
-//
-// It's a rescue if the craft would reenter before the usual pair's second burn.
-fn Forecast.larger_pair(
-  self,
-  mission: Mission,
-  revolution: Revolution,
-  flight: Flight,
-  lack_km: F64,
-  is_rescue: Bool = false,
-) -> Pair? {
-  claim if result is some(pair) {
-    cost_kg(pair) <= spare_kg(departure_of(mission, @headroom_km, revolution, flight))
-      and reaches_band(mission, @headroom_km, revolution, flight, pair)
-  }
-
-  departure = Departure(mission, @headroom_km, revolution, flight)
-  band = departure.band
-  var too_little_km = 0.0, too_much_km = 2.0 * lack_km
-  for _ in 0..most_halvings {
-    extra_km = (too_little_km + too_much_km) / 2.0
-    pair = flyable_pair(mission, departure, departure.usual_radius_km() + extra_km) else {
-      too_much_km = extra_km
-      continue
-    }
-
-    match average_after(flight, pair) {
-      some(km) if band.floor_km <= km <= band.ceiling_km => return pair
-      some(km) if km < band.floor_km => too_little_km = extra_km
-      // If the usual pair gets to its second burn, a larger one that doesn't has waited too long.
-      none if is_rescue => too_little_km = extra_km
-      else => too_much_km = extra_km
-    }
-  }
-
-  none
-}
-
-// Returns the pair to a circle of this radius, if it has a start and can be paid for.
-fn flyable_pair(mission: Mission, departure: Departure, radius_km: F64) -> Pair? {
-  pair = try when_allowed(mission, departure.pair_to(radius_km))
-  if departure.can_afford(pair) { pair } else { none }
-}
-
-// Puts a lift off until neither burn is forbidden. Returns none if that's too long a wait.
-fn when_allowed(mission: Mission, lift: Pair) -> Pair? {
-  (soonest, latest) = (lift.first.at, lift.first.at + longest_wait_seconds)
-  lift.moved_to(try earliest_start(mission.forbidden, soonest, latest, lift.coast_seconds()))
-}
-
-// Returns the average of the revolution after the pair, or none if the pair can't be flown. A craft
-// that comes down in that revolution counts as being at the reentry altitude.
-fn average_after(flight: Flight, pair: Pair) -> F64? {
-  proved require flight.now <= pair.first.at
-
-  var trial = try after_pair(flight, pair)
-  revolution = trial.fly_revolution() catch _ { return flight.conditions.reentry_km }
-  revolution.average_km
-}
-
-// Tries the pair on a copy of the flight. Returns none if the craft would reenter before the second
-// burn, since it's then no use starting.
-fn after_pair(flight: Flight, pair: Pair) -> Flight? {
-  proved require flight.now <= pair.first.at
-  claim if result is some(later) { later.now == pair.second.at }
-
-  var trial = flight
-  trial.fly_pair(pair) catch _ { return none }
-  trial
 }
 
 fn widened(extremes: Extremes?, km: F64) -> Extremes {

@@ -159,8 +159,8 @@ spec fn departure_after(mission: Mission, headroom_km: F64, lap: Lap) -> Departu
 spec fn takes_first_chance(mission: Mission, headroom_km: F64, lap: Lap, lift: Pair) -> Bool {
   pair = at_first_chance(mission, lap.ended.now, lift) else return lap.pair is none
   flown = lap.pair else return after_pair(lap.ended, pair) is none
-  identical(flown, pair)
-    or may_replace(mission, headroom_km, lap.revolution, lap.ended, pair, flown)
+  due = DueLift { mission, headroom_km, revolution: lap.revolution, flight: lap.ended }
+  identical(flown, pair) or may_replace(due, pair, flown)
 }
 
 // A last pair climbs as high as the spare fuel allows. It has the same two excuses, and is never
@@ -231,51 +231,6 @@ spec fn is_doomed(mission: Mission, headroom_km: F64, lap: Lap) -> Bool {
     and after_pair(lap.ended, pair) is none
 }
 
-// The usual pair only gives way if it would come down, leave the orbit too low or, with an aim,
-// take it too high.
-pub spec fn may_replace(
-  mission: Mission,
-  headroom_km: F64,
-  revolution: Revolution,
-  flight: Flight,
-  usual: Pair,
-  flown: Pair,
-) -> Bool {
-  band = mission.band
-  is_needed = match landing_km(flight, usual) {
-    none => true
-    some(km) => km < band.lowered(headroom_km).floor_km
-      or (band.aim_km is not none and km > band.ceiling_km - headroom_km)
-  }
-
-  is_needed and reaches_band(mission, headroom_km, revolution, flight, flown)
-}
-
-// The pair is a lift that starts at its own first chance, and puts the next average in the band.
-spec fn reaches_band(
-  mission: Mission,
-  headroom_km: F64,
-  revolution: Revolution,
-  flight: Flight,
-  flown: Pair,
-) -> Bool {
-  band = mission.band
-  is_enough = landing_km(flight, flown) is some(km)
-    and band.lowered(headroom_km).floor_km <= km <= band.ceiling_km - headroom_km
-  departure = departure_of(mission, headroom_km, revolution, flight)
-  is_enough and any radius_km: F64 {
-    identical(at_first_chance(mission, flight.now, departure.pair_to(radius_km)), some(flown))
-  }
-}
-
-// The next average after a pair, or the reentry altitude if the craft comes down first.
-spec fn landing_km(flight: Flight, pair: Pair) -> F64? {
-  if pair.first.at < flight.now { return none }
-  lifted = try after_pair(flight, pair)
-  (revolution, _) = after_revolution(lifted) else return flight.conditions.reentry_km
-  revolution.average_km
-}
-
 // The mass that's flown, and that each lift is worked from, is what the earlier burns left.
 pub spec fn gets_lighter(mission: Mission, laps: [Lap]) -> Bool {
   launched_kg = mission.craft.dry_mass_kg + mission.craft.fuel_kg
@@ -311,10 +266,6 @@ spec fn goes_over_next(mission: Mission, case: Case, outlook: Forecast) -> Bool 
   outlook.schedule.pairs.size > 0
     and after_revolution(flight) is some((revolution, _))
     and revolution.average_km > mission.band.ceiling_km
-}
-
-fn at_first_chance(mission: Mission, now: Int, lift: Pair) -> Pair? {
-  lift.moved_to(try earliest_start(mission.forbidden, now, now + 3 * 3600, lift.coast_seconds()))
 }
 
 fn reentry_in_revolution(flight: Flight) -> Int? {
