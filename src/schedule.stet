@@ -42,6 +42,10 @@ pub fn Schedule.new(craft: Craft) -> Schedule {
 
 pub fn Schedule.usable_kg(self) -> Kg { @left_kg - @reserve_kg }
 
+pub fn Schedule.has_pair_since(self, at: Int) -> Bool {
+  @pairs.last() is some(pair) and pair.first.at >= at
+}
+
 pub fn Schedule.can_afford(self, pair: Pair) -> Bool {
   claim result == (@left_kg - pair.first.fuel_kg - pair.second.fuel_kg >= @reserve_kg)
 

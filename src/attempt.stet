@@ -1,0 +1,135 @@
+// Flies a mission with one amount of headroom, and does what each revolution calls for.
+part of forecast
+
+// An attempt stops as soon as an average goes over the ceiling after a lift.
+data Attempt { outlook: Forecast, went_over: Bool }
+
+fn attempt(mission: Mission, case: Case, end: Int, headroom_km: F64) -> Attempt {
+  claim is_safe(mission, end, result.outlook)
+  claim is_unbroken(mission, case, end, result.outlook.laps)
+  claim lists_what_was_flown(end, result.outlook)
+  claim lifts_when_due(mission, result.outlook)
+  claim starts_if_clear(mission, result.outlook)
+  claim runs_out_when_due(mission, result.outlook)
+  claim hides_no_lift(mission, result.outlook)
+  claim gets_lighter(mission, result.outlook.laps)
+  claim stays_under_ceiling(mission, result.outlook.laps)
+  claim result.outlook.case == case and identical(result.outlook.headroom_km, headroom_km)
+  claim if result.went_over { goes_over_next(mission, case, result.outlook) }
+  claim if not result.went_over { is_finished(mission, case, end, result.outlook) }
+  claim if not result.went_over and mission.band.aim_km is not none {
+    ends_under_ceiling(mission, case, end, result.outlook)
+  }
+
+  var flight = launch(mission, case)
+  var outlook = Forecast { case, headroom_km, schedule: Schedule(mission.craft) }
+  while flight.now < end {
+    invariant outlook.reentry is none and mission.start <= flight.now
+    invariant every booked in outlook.schedule.pairs { booked.second.at <= flight.now }
+    invariant flight.now >= end
+      or flight.mass_kg == mission.craft.dry_mass_kg + outlook.schedule.left_kg
+    invariant every lap in outlook.laps { lap.ended.now <= flight.now }
+    invariant if outlook.shortage is some(shortage) { shortage.at <= flight.now }
+    invariant identical(flight, left_off(mission, case, outlook.laps, outlook.laps.size))
+
+    invariant lifts_when_due(mission, outlook)
+    invariant starts_if_clear(mission, outlook)
+    invariant runs_out_when_due(mission, outlook)
+    invariant hides_no_lift(mission, outlook)
+    invariant flight.mass_kg
+      == mission.craft.dry_mass_kg + mission.craft.fuel_kg - outlook.laps.sum(done => used_kg(done))
+    invariant if flight.now < end and outlook.schedule.pairs.is_empty() {
+      every lap in outlook.laps { lap.pair is none }
+    }
+
+    revolution = flight.fly_revolution() catch reentered {
+      if reentered.at < end { outlook.reentry = reentered.at }
+      break
+    }
+
+    // An aim may leave no room for a transfer's error, so the last pair is checked even if its next
+    // average is past the end.
+    if (flight.now < end or mission.band.aim_km is not none)
+        and not outlook.schedule.pairs.is_empty()
+        and revolution.average_km > mission.band.ceiling_km {
+      return Attempt { outlook, went_over: true }
+    }
+
+    if flight.now >= end { break }
+
+    spec ended = flight
+    departure = Departure(mission, headroom_km, revolution, flight)
+    pair = outlook.tend(mission, revolution, edit flight)
+    outlook.laps = proof_only(outlook.laps + [Lap { revolution, ended, pair, resumed: flight }])
+    if pair is some(flown) and flight.now < end { outlook.schedule.book(flown) }
+    outlook.track_unmet(departure)
+  }
+
+  Attempt { outlook, went_over: false }
+}
+
+// Does what a revolution calls for. Returns the pair, if one was flown.
+fn Forecast.tend(
+  edit self,
+  mission: Mission,
+  revolution: Revolution,
+  edit flight: Flight,
+) -> Pair? {
+  claim flight.mass_kg == old flight.mass_kg - if result is some(pair) { cost_kg(pair) } else { 0 }
+  claim if result is some(pair) { is_called_for(mission, pair) and is_clear(mission, pair) }
+
+  // A shortage ends the upkeep for good.
+  if @shortage is not none { return none }
+
+  @averages = widened(@averages, revolution.average_km)
+  if mission.lifts_ahead { @track_waits(mission, revolution, flight) }
+
+  pair = try @pair_to_fly(mission, revolution, flight)
+
+  // A pair isn't started if the craft would reenter before its second burn.
+  flight = try after_pair(flight, pair)
+  pair
+}
+
+// Returns a due lift's pair or an early one, if there is one. Notes it if the fuel has run out.
+fn Forecast.pair_to_fly(
+  edit self,
+  mission: Mission,
+  revolution: Revolution,
+  flight: Flight,
+) -> Pair? {
+  if not Departure(mission, @headroom_km, revolution, flight).is_due() {
+    if not mission.lifts_ahead { return none }
+    return early_pair(mission, @headroom_km, revolution, flight)
+  }
+
+  lift = DueLift { mission, headroom_km: @headroom_km, revolution, flight }
+  match lift.choice() {
+    :fly(pair) => pair
+    :no_start => none
+    :out_of_fuel(needed_kg) => {
+      @shortage = Shortage { at: flight.now, needed_kg }
+      none
+    }
+  }
+}
+
+fn widened(extremes: Extremes?, km: F64) -> Extremes {
+  so_far = extremes else return Extremes { lowest_km: km, highest_km: km }
+  Extremes { lowest_km: min(so_far.lowest_km, km), highest_km: max(so_far.highest_km, km) }
+}
+
+fn launch(mission: Mission, case: Case) -> Flight {
+  craft = mission.craft
+  Flight {
+    conditions: Conditions {
+      air: mission.air,
+      density_factor: mission.density_factors.of_case(case),
+      drag_area_m2: craft.area_m2 * craft.drag_coefficient,
+      reentry_km: mission.reentry_km,
+    },
+    state: mission.orbit.state(),
+    mass_kg: craft.dry_mass_kg + craft.fuel_kg,
+    now: mission.start,
+  }
+}
