@@ -2,7 +2,7 @@
 //
 // Each function takes a flight, and the revolution that it has just ended.
 import ./flight { Flight, Revolution, after_revolution }
-import ./forbidden { earliest_start, go_on_to, is_allowed }
+import ./forbidden { any_ends_at_or_after, earliest_start, is_allowed }
 import ./lift { Departure, departure_of, pays_for_10_m }
 import ./mission { Mission }
 import ./schedule { Pair }
@@ -133,7 +133,7 @@ pub spec fn is_blocked(
 pub spec fn next_wait(mission: Mission, headroom_km: F64, flight: Flight, latest: Int) -> Int? {
   decreases latest - flight.now
   claim if result is some(at) {
-    flight.now < at <= latest and go_on_to(mission.forbidden, at)
+    flight.now < at <= latest and any_ends_at_or_after(mission.forbidden, at)
   }
 
   (revolution, later) = try after_revolution(flight)

@@ -3,7 +3,7 @@ import ./band { Band }
 import ./craft { Craft, Kg }
 import ./flight { Conditions }
 import ./forbidden { Period, Periods }
-import ./forecast { Forecast, forecast }
+import ./forecast { Forecast, make_forecast }
 import ./mission { Case, parse }
 import ./orbit { Elements }
 import ./samples { changed, oval_mission, short_mission }
@@ -43,20 +43,24 @@ fn coasted(plan: Mission, days: Int) -> List<End> {
 
 // Forbids every burn from just after the pair that could start at `chance`.
 fn closed_after(plan: Mission, chance: Int) -> Forecast {
-  forecast(ahead_of(plan, [Period { from: chance + 3600, to: forever }]), :normal, chance + day)
+  make_forecast(
+    ahead_of(plan, [Period { from: chance + 3600, to: forever }]),
+    :normal,
+    chance + day,
+  )
 }
 
 test "one forbidden second on either burn of the next lift brings it a revolution forward" {
   plan = parse(short_mission)
-  due = forecast(plan, :normal, plan.start + 10 * day).schedule.pairs[0]
+  due = make_forecast(plan, :normal, plan.start + 10 * day).schedule.pairs[0]
   at = each(due.first.at, due.second.at)
-  outlook = forecast(ahead_of(plan, [Period { from: at, to: at }]), :normal, at + day)
-  [early] = outlook.schedule.pairs else panic("there should be one pair")
+  forecast = make_forecast(ahead_of(plan, [Period { from: at, to: at }]), :normal, at + day)
+  [early] = forecast.schedule.pairs else panic("there should be one pair")
   expect early.first.at == coasted(plan, 10).last_where(end => end.at < due.first.at)?.at
-  expect early.averts_wait_at == due.first.at and outlook.waits.is_empty()
+  expect early.averts_wait_at == due.first.at and forecast.waits.is_empty()
 
   between = Period { from: due.first.at + 1, to: due.second.at - 1 }
-  expect forecast(ahead_of(plan, [between]), :normal, at + day).schedule.pairs == [due]
+  expect make_forecast(ahead_of(plan, [between]), :normal, at + day).schedule.pairs == [due]
 }
 
 test "the look ahead takes in a revolution that ends after 365 days, but not a minute later" {
@@ -160,7 +164,7 @@ fn Sketch.mission(self) -> Mission {
 test "with nothing forbidden, the option changes nothing" (sketch: Sketch, case: Case) {
   plan = sketch.mission()
   end = plan.start + 5 * day
-  (ahead, usual) = (forecast(ahead_of(plan, []), case, end), forecast(plan, case, end))
+  (ahead, usual) = (make_forecast(ahead_of(plan, []), case, end), make_forecast(plan, case, end))
   expect ahead.schedule.pairs == usual.schedule.pairs and ahead.waits.is_empty()
   expect ahead.headroom_km == usual.headroom_km and ahead.averages == usual.averages
   expect ahead.shortage == usual.shortage and ahead.reentry == usual.reentry
@@ -180,7 +184,7 @@ test "an early pair is needed, and keeps clear of the reserve, the periods and t
 
   plan = ahead_of(sample, periods)
   end = plan.start + 8 * day
-  pairs = forecast(plan, case, end + day).schedule.pairs
+  pairs = make_forecast(plan, case, end + day).schedule.pairs
   var flight = launched(plan, case), flown = 0
   while flight.now < end {
     revolution = flight.fly_revolution() catch _ { break }

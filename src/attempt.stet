@@ -2,70 +2,72 @@
 part of forecast
 
 // An attempt stops as soon as an average goes over the ceiling after a lift.
-data Attempt { outlook: Forecast, went_over: Bool }
+data Attempt { forecast: Forecast, went_over: Bool }
 
 fn attempt(mission: Mission, case: Case, end: Int, headroom_km: F64) -> Attempt {
-  claim is_safe(mission, end, result.outlook)
-  claim is_unbroken(mission, case, end, result.outlook.laps)
-  claim lists_what_was_flown(end, result.outlook)
-  claim lifts_when_due(mission, result.outlook)
-  claim starts_if_clear(mission, result.outlook)
-  claim runs_out_when_due(mission, result.outlook)
-  claim hides_no_lift(mission, result.outlook)
-  claim gets_lighter(mission, result.outlook.laps)
-  claim stays_under_ceiling(mission, result.outlook.laps)
-  claim result.outlook.case == case and identical(result.outlook.headroom_km, headroom_km)
-  claim if result.went_over { goes_over_next(mission, case, result.outlook) }
-  claim if not result.went_over { is_finished(mission, case, end, result.outlook) }
+  claim is_safe(mission, end, result.forecast)
+  claim is_unbroken(mission, case, end, result.forecast.laps)
+  claim lists_what_was_flown(end, result.forecast)
+  claim lifts_when_due(mission, result.forecast)
+  claim starts_if_clear(mission, result.forecast)
+  claim runs_out_when_due(mission, result.forecast)
+  claim hides_no_lift(mission, result.forecast)
+  claim gets_lighter(mission, result.forecast.laps)
+  claim stays_under_ceiling(mission, result.forecast.laps)
+  claim result.forecast.case == case and identical(result.forecast.headroom_km, headroom_km)
+  claim if result.went_over { goes_over_next(mission, case, result.forecast) }
+  claim if not result.went_over { is_finished(mission, case, end, result.forecast) }
   claim if not result.went_over and mission.band.aim_km is not none {
-    ends_under_ceiling(mission, case, end, result.outlook)
+    ends_under_ceiling(mission, case, end, result.forecast)
   }
 
   var flight = launch(mission, case)
-  var outlook = Forecast { case, headroom_km, schedule: Schedule(mission.craft) }
+  var forecast = Forecast { case, headroom_km, schedule: Schedule(mission.craft) }
   while flight.now < end {
-    invariant outlook.reentry is none and mission.start <= flight.now
-    invariant every booked in outlook.schedule.pairs { booked.second.at <= flight.now }
+    invariant forecast.reentry is none and mission.start <= flight.now
+    invariant every booked in forecast.schedule.pairs { booked.second.at <= flight.now }
     invariant flight.now >= end
-      or flight.mass_kg == mission.craft.dry_mass_kg + outlook.schedule.left_kg
-    invariant every lap in outlook.laps { lap.ended.now <= flight.now }
-    invariant if outlook.shortage is some(shortage) { shortage.at <= flight.now }
-    invariant identical(flight, left_off(mission, case, outlook.laps, outlook.laps.size))
+      or flight.mass_kg == mission.craft.dry_mass_kg + forecast.schedule.left_kg
+    invariant every lap in forecast.laps { lap.ended.now <= flight.now }
+    invariant if forecast.shortage is some(shortage) { shortage.at <= flight.now }
+    invariant identical(flight, left_off(mission, case, forecast.laps, forecast.laps.size))
 
-    invariant lifts_when_due(mission, outlook)
-    invariant starts_if_clear(mission, outlook)
-    invariant runs_out_when_due(mission, outlook)
-    invariant hides_no_lift(mission, outlook)
+    invariant lifts_when_due(mission, forecast)
+    invariant starts_if_clear(mission, forecast)
+    invariant runs_out_when_due(mission, forecast)
+    invariant hides_no_lift(mission, forecast)
     invariant flight.mass_kg
-      == mission.craft.dry_mass_kg + mission.craft.fuel_kg - outlook.laps.sum(done => used_kg(done))
-    invariant if flight.now < end and outlook.schedule.pairs.is_empty() {
-      every lap in outlook.laps { lap.pair is none }
+      == mission.craft.dry_mass_kg
+        + mission.craft.fuel_kg
+        - forecast.laps.sum(done => used_kg(done))
+    invariant if flight.now < end and forecast.schedule.pairs.is_empty() {
+      every lap in forecast.laps { lap.pair is none }
     }
 
     revolution = flight.fly_revolution() catch reentered {
-      if reentered.at < end { outlook.reentry = reentered.at }
+      if reentered.at < end { forecast.reentry = reentered.at }
       break
     }
 
-    // An aim may leave no room for a transfer's error, so the last pair is checked even if its next
-    // average is past the end.
+    // An aim may leave no room for a transfer's error, so the latest pair is checked even if its
+    // next average is past the end.
     if (flight.now < end or mission.band.aim_km is not none)
-        and not outlook.schedule.pairs.is_empty()
+        and not forecast.schedule.pairs.is_empty()
         and revolution.average_km > mission.band.ceiling_km {
-      return Attempt { outlook, went_over: true }
+      return Attempt { forecast, went_over: true }
     }
 
     if flight.now >= end { break }
 
     spec ended = flight
     departure = Departure(mission, headroom_km, revolution, flight)
-    pair = outlook.tend(mission, revolution, edit flight)
-    outlook.laps = proof_only(outlook.laps + [Lap { revolution, ended, pair, resumed: flight }])
-    if pair is some(flown) and flight.now < end { outlook.schedule.book(flown) }
-    outlook.track_unmet(departure)
+    pair = forecast.tend(mission, revolution, edit flight)
+    forecast.laps = proof_only(forecast.laps + [Lap { revolution, ended, pair, resumed: flight }])
+    if pair is some(flown) and flight.now < end { forecast.schedule.book(flown) }
+    forecast.track_unmet(departure)
   }
 
-  Attempt { outlook, went_over: false }
+  Attempt { forecast, went_over: false }
 }
 
 // Does what a revolution calls for. Returns the pair, if one was flown.

@@ -156,7 +156,10 @@ spec fn reaches_band(lift: DueLift, flown: Pair) -> Bool {
     and band.lowered(headroom_km).floor_km <= km <= band.ceiling_km - headroom_km
   departure = departure_of(mission, headroom_km, revolution, flight)
   is_enough and any radius_km: F64 {
-    identical(at_first_chance(mission, flight.now, departure.pair_to(radius_km)), some(flown))
+    identical(
+      at_first_allowed_second(mission, flight.now, departure.pair_to(radius_km)),
+      some(flown),
+    )
   }
 }
 
@@ -168,6 +171,6 @@ spec fn landing_km(flight: Flight, pair: Pair) -> F64? {
   revolution.average_km
 }
 
-pub fn at_first_chance(mission: Mission, now: Int, lift: Pair) -> Pair? {
+pub fn at_first_allowed_second(mission: Mission, now: Int, lift: Pair) -> Pair? {
   lift.moved_to(try earliest_start(mission.forbidden, now, now + 3 * 3600, lift.coast_seconds()))
 }

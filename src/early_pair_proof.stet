@@ -3,10 +3,10 @@ part of forecast
 
 // Until the fuel runs out, a lift that's due and doesn't have to wait is flown, and so is the pair
 // of a chance from which the look ahead finds a wait.
-spec fn starts_if_clear(mission: Mission, outlook: Forecast) -> Bool {
-  every lap in outlook.laps {
-    if has_fuel(outlook, lap) and should_start(mission, outlook.headroom_km, lap) {
-      lap.pair is not none or is_doomed(mission, outlook.headroom_km, lap)
+spec fn starts_if_clear(mission: Mission, forecast: Forecast) -> Bool {
+  every lap in forecast.laps {
+    if has_fuel(forecast, lap) and should_start(mission, forecast.headroom_km, lap) {
+      lap.pair is not none or is_doomed(mission, forecast.headroom_km, lap)
     }
   }
 }
@@ -20,17 +20,17 @@ spec fn should_start(mission: Mission, headroom_km: F64, lap: Lap) -> Bool {
   }
 }
 
-proof fn no_chance_is_missed(mission: Mission, case: Case, end: Int, outlook: Forecast) {
-  require is_unbroken(mission, case, end, outlook.laps) and starts_if_clear(mission, outlook)
-  claim if mission.lifts_ahead { only_waits_if_it_must(mission, outlook) }
+proof fn no_chance_is_missed(mission: Mission, case: Case, end: Int, forecast: Forecast) {
+  require is_unbroken(mission, case, end, forecast.laps) and starts_if_clear(mission, forecast)
+  claim if mission.lifts_ahead { only_waits_if_it_must(mission, forecast) }
 
   if not mission.lifts_ahead { return }
-  prove every wait in 0..outlook.laps.size {
-    every chance in 0..wait { not is_missed(mission, outlook, chance, wait) }
+  prove every wait in 0..forecast.laps.size {
+    every chance in 0..wait { not is_missed(mission, forecast, chance, wait) }
   } by {
-    if is_missed(mission, outlook, chance, wait) {
-      latest = outlook.laps[chance].ended.now + 365 * 24 * 3600
-      sees_the_wait(mission, case, end, outlook, chance, wait, latest)
+    if is_missed(mission, forecast, chance, wait) {
+      latest = forecast.laps[chance].ended.now + 365 * 24 * 3600
+      sees_the_wait(mission, case, end, forecast, chance, wait, latest)
     }
   }
 }
@@ -40,18 +40,19 @@ proof fn sees_the_wait(
   mission: Mission,
   case: Case,
   end: Int,
-  outlook: Forecast,
+  forecast: Forecast,
   from: Int,
   wait: Int,
   latest: Int,
 ) {
-  require is_unbroken(mission, case, end, outlook.laps) and starts_if_clear(mission, outlook)
-  require coasts_into_wait(mission, outlook, from, wait) and outlook.laps[wait].ended.now <= latest
+  require is_unbroken(mission, case, end, forecast.laps) and starts_if_clear(mission, forecast)
+  require coasts_into_wait(mission, forecast, from, wait)
+    and forecast.laps[wait].ended.now <= latest
   decreases wait - from
-  claim outlook.laps[from].ended.now < outlook.laps[wait].ended.now
-  claim next_wait(mission, outlook.headroom_km, outlook.laps[from].ended, latest) is not none
+  claim forecast.laps[from].ended.now < forecast.laps[wait].ended.now
+  claim next_wait(mission, forecast.headroom_km, forecast.laps[from].ended, latest) is not none
 
   if from + 1 < wait {
-    sees_the_wait(mission, case, end, outlook, from + 1, wait, latest)
+    sees_the_wait(mission, case, end, forecast, from + 1, wait, latest)
   }
 }

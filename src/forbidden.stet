@@ -44,13 +44,12 @@ spec fn is_outside(periods: [Period], at: Int) -> Bool {
 
 pub spec fn is_allowed(periods: Periods, at: Int) -> Bool { is_outside(periods.list, at) }
 
-// Some period ends at `at` or later.
-pub spec fn go_on_to(periods: Periods, at: Int) -> Bool {
+pub spec fn any_ends_at_or_after(periods: Periods, at: Int) -> Bool {
   any period in periods.list { at <= period.to }
 }
 
 pub fn Periods.are_over(self, at: Int) -> Bool {
-  claim result == not go_on_to(self, at + 1)
+  claim result == not any_ends_at_or_after(self, at + 1)
 
   not (@list.last() is some(last) and at < last.to)
 }
@@ -62,7 +61,7 @@ pub fn earliest_start(periods: Periods, soonest: Int, latest: Int, gap: Int) -> 
     soonest <= start <= latest and is_allowed(periods, start) and is_allowed(periods, start + gap)
   }
 
-  // No earlier chance is passed over.
+  // No earlier start is passed over.
   claim every at in soonest..=latest {
     if is_allowed(periods, at) and is_allowed(periods, at + gap) {
       result is some(start) and start <= at

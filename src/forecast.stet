@@ -5,10 +5,10 @@
 import ./ahead {
   early_pair, has_to_wait, is_blocked, is_chance, is_clear, next_wait, pair_for, pair_to_fly_early,
 }
-import ./choice { DueLift, at_first_chance, may_replace }
+import ./choice { DueLift, at_first_allowed_second, may_replace }
 import ./craft { Kg }
 import ./flight { Conditions, Flight, Revolution, after_pair, after_revolution }
-import ./forbidden { earliest_start, go_on_to, is_allowed }
+import ./forbidden { any_ends_at_or_after, is_allowed }
 import ./lift { Departure, cost_kg, departure_of, is_highest, pays_for_10_m, spare_kg }
 import ./mission { Case, Mission }
 import ./schedule { Pair, Schedule }
@@ -38,7 +38,7 @@ pub data Forecast {
 // round orbit, and by kilometers on an oval one near an inclination of 63.4°. Whether that outruns
 // the drag is only known by flying, so if it takes a lifted orbit over the ceiling, the mission is
 // flown again with more headroom. That ends, since with enough headroom nothing is lifted.
-pub fn forecast(mission: Mission, case: Case, end: Int) -> Forecast {
+pub fn make_forecast(mission: Mission, case: Case, end: Int) -> Forecast {
   claim is_safe(mission, end, result)
   claim is_unbroken(mission, case, end, result.laps) and is_finished(mission, case, end, result)
   claim lists_what_was_flown(end, result)
@@ -61,8 +61,8 @@ pub fn forecast(mission: Mission, case: Case, end: Int) -> Forecast {
   loop {
     tried = attempt(mission, case, end, headroom_km)
     if not tried.went_over {
-      proof no_chance_is_missed(mission, case, end, tried.outlook)
-      return tried.outlook
+      proof no_chance_is_missed(mission, case, end, tried.forecast)
+      return tried.forecast
     }
 
     headroom_km = mission.band.more_headroom(headroom_km)

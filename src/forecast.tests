@@ -10,7 +10,7 @@ const unpowered = changed(`"reserve_kg": 0.5`, `"reserve_kg": 2`)
 
 fn whole_life(source: Str, case: Case = :normal) -> Forecast {
   plan = parse(source)
-  forecast(plan, case, plan.start + 365 * day)
+  make_forecast(plan, case, plan.start + 365 * day)
 }
 
 fn days_aloft(source: Str, case: Case) -> F64 {
@@ -38,20 +38,20 @@ test "twice the area is the same as twice the density" {
 test "a reentry is only reported if it's before the end" {
   plan = parse(short_mission)
   reentry = whole_life(short_mission, :dense).reentry else panic("it should come down")
-  expect forecast(plan, :dense, reentry + 1).reentry == reentry
-  expect forecast(plan, :dense, reentry).reentry is none
+  expect make_forecast(plan, :dense, reentry + 1).reentry == reentry
+  expect make_forecast(plan, :dense, reentry).reentry is none
 }
 
 test "the band is held until the fuel runs out, and then the craft comes down" {
-  outlook = whole_life(short_mission, each(Case.all))
-  averages = outlook.averages else panic("it went round")
-  shortage = outlook.shortage else panic("the fuel should run out")
-  expect outlook.schedule.pairs.size == 4 and outlook.schedule.left_kg == 0.5
-  expect outlook.schedule.pairs.all(pair => 289.0 < pair.average_km < 290.0)
+  forecast = whole_life(short_mission, each(Case.all))
+  averages = forecast.averages else panic("it went round")
+  shortage = forecast.shortage else panic("the fuel should run out")
+  expect forecast.schedule.pairs.size == 4 and forecast.schedule.left_kg == 0.5
+  expect forecast.schedule.pairs.all(pair => 289.0 < pair.average_km < 290.0)
 
   // In dense air, the last pair is too small to stop the sinking, and one more average is taken.
   expect 288.9 < averages.lowest_km < 290.0 and 305.0 < averages.highest_km <= 310.0
-  expect outlook.schedule.pairs[3].second.at < shortage.at < (outlook.reentry else 0)
+  expect forecast.schedule.pairs[3].second.at < shortage.at < (forecast.reentry else 0)
 }
 
 // Drag at the band's middle is ½ ρ v² Cd A / m, where v is 7.73 km/s less 0.30 km/s of tailwind.
@@ -64,14 +64,14 @@ test "the burns make up for what drag takes away" {
 
 test "a perigee far below the floor triggers nothing while the average is in the band" {
   plan = parse(changed(`295, "apogee_km": 305`, `250, "apogee_km": 366`))
-  outlook = forecast(plan, :thin, plan.start + 2 * day)
-  expect outlook.schedule.pairs.is_empty()
-  expect outlook.averages is some(averages) and 290.0 < averages.lowest_km < 310.0
+  forecast = make_forecast(plan, :thin, plan.start + 2 * day)
+  expect forecast.schedule.pairs.is_empty()
+  expect forecast.averages is some(averages) and 290.0 < averages.lowest_km < 310.0
 }
 
 test "a craft that starts below the band is lifted after its first revolution" {
   plan = parse(changed(`295, "apogee_km": 305`, `280, "apogee_km": 280`))
-  pairs = forecast(plan, :normal, plan.start + day).schedule.pairs
+  pairs = make_forecast(plan, :normal, plan.start + day).schedule.pairs
   expect pairs.size == 1 and 89 * 60 <= pairs[0].first.at - plan.start <= 91 * 60
 }
 
@@ -101,22 +101,22 @@ test "a last pair flies with just enough fuel for 10 m, and not with a milligram
 test "a pair that the end cuts in two isn't listed" {
   plan = parse(short_mission)
   first = whole_life(short_mission).schedule.pairs[0]
-  expect forecast(plan, :normal, first.second.at).schedule.pairs.is_empty()
-  expect forecast(plan, :normal, first.second.at + 1).schedule.pairs == [first]
+  expect make_forecast(plan, :normal, first.second.at).schedule.pairs.is_empty()
+  expect make_forecast(plan, :normal, first.second.at + 1).schedule.pairs == [first]
 }
 
 test "a pair isn't started if the craft would reenter before its second burn" {
   source = changed(`295, "apogee_km": 305`, `172, "apogee_km": 172`)
     .replace(`"floor_km": 290, "ceiling_km": 310`, `"floor_km": 170, "ceiling_km": 171`)
-  outlook = whole_life(source, :dense)
-  expect outlook.averages is some(averages) and averages.lowest_km < 170.0
-  expect outlook.schedule.pairs.is_empty() and outlook.shortage is none
-  expect outlook.reentry is not none
+  forecast = whole_life(source, :dense)
+  expect forecast.averages is some(averages) and averages.lowest_km < 170.0
+  expect forecast.schedule.pairs.is_empty() and forecast.shortage is none
+  expect forecast.reentry is not none
 }
 
 fn life_with(periods: [Period]) -> Forecast {
   plan = Mission { ..parse(short_mission), forbidden: Periods(periods) }
-  forecast(plan, :normal, plan.start + 365 * day)
+  make_forecast(plan, :normal, plan.start + 365 * day)
 }
 
 test "one forbidden second on either burn puts the pair off by a second" {
@@ -147,9 +147,9 @@ test "a pair finds two free seconds that are just the right time apart" {
 }
 
 test "a craft that may never burn comes down as one with no fuel to spare does" {
-  outlook = life_with([Period { from: 0, to: 1 << 40 }])
-  expect outlook.schedule.pairs.is_empty() and outlook.schedule.left_kg == 2
-  expect outlook.reentry == whole_life(unpowered).reentry
+  forecast = life_with([Period { from: 0, to: 1 << 40 }])
+  expect forecast.schedule.pairs.is_empty() and forecast.schedule.left_kg == 2
+  expect forecast.reentry == whole_life(unpowered).reentry
 }
 
 test "an oval orbit's drift doesn't take it over a band that's 20 m wide" {
@@ -157,10 +157,10 @@ test "an oval orbit's drift doesn't take it over a band that's 20 m wide" {
   end = plan.start + 550 * day
   expect attempt(plan, :thin, end, 0.0).went_over
 
-  outlook = forecast(plan, :thin, end)
-  expect outlook.averages is some(averages) and 1240.0 < averages.highest_km <= 1240.02
-  expect outlook.schedule.pairs.size > 50
-  expect outlook.schedule.pairs[3..].all(pair => 1239.95 < pair.average_km < 1240.0)
+  forecast = make_forecast(plan, :thin, end)
+  expect forecast.averages is some(averages) and 1240.0 < averages.highest_km <= 1240.02
+  expect forecast.schedule.pairs.size > 50
+  expect forecast.schedule.pairs[3..].all(pair => 1239.95 < pair.average_km < 1240.0)
 }
 
 // At this inclination the perigee stands still, so the drift goes one way for decades.
@@ -169,10 +169,10 @@ test "a drift that takes months to reach the ceiling makes the lift smaller, and
     .replace(`"inclination_deg"`, `"argument_of_perigee_deg": 135, "inclination_deg"`)
     .replace(`"area_m2": 1.5`, `"area_m2": 0.001`)
   plan = parse(source)
-  brief = forecast(plan, :thin, plan.start + 30 * day)
+  brief = make_forecast(plan, :thin, plan.start + 30 * day)
   expect brief.headroom_km == 0.0
 
-  long = forecast(plan, :thin, plan.start + 500 * day)
+  long = make_forecast(plan, :thin, plan.start + 500 * day)
   expect long.headroom_km > 0.0
   expect long.averages is some(averages) and 1244.0 < averages.highest_km <= 1244.2
   expect long.schedule.pairs.size == 1
@@ -184,12 +184,12 @@ test "a last pair that would drift over the ceiling gives way to headroom, as an
     .replace(`"inclination_deg"`, `"argument_of_perigee_deg": 135, "inclination_deg"`)
     .replace(`"area_m2": 1.5`, `"area_m2": 0.001`)
   ample = parse(source)
-  usual = forecast(ample, :thin, ample.start + day).schedule.pairs[0]
+  usual = make_forecast(ample, :thin, ample.start + day).schedule.pairs[0]
   reserve_kg = 4 - usual.fuel_kg() + 0.0001
   plan = parse(source.replace(`"reserve_kg": 1`, `"reserve_kg": ` + "{reserve_kg}"))
-  expect forecast(plan, :thin, plan.start + day).schedule.usable_kg() == 0
+  expect make_forecast(plan, :thin, plan.start + day).schedule.usable_kg() == 0
 
-  long = forecast(plan, :thin, plan.start + 500 * day)
+  long = make_forecast(plan, :thin, plan.start + 500 * day)
   expect long.headroom_km > 0.0 and long.schedule.pairs.size == 1 and long.shortage is none
   expect long.averages is some(averages) and averages.highest_km <= 1244.2
 }
@@ -214,17 +214,17 @@ fn with_last_pair(take plan: Mission) -> Mission {
 
 test "a usual pair that would overshoot is shrunk, and needs no headroom" {
   plan = aiming_at_ceiling()
-  outlook = forecast(plan, :thin, plan.start + day)
-  expect outlook.headroom_km == 0.0 and outlook.schedule.pairs.size == 1
-  expect outlook.averages is some(averages) and averages.highest_km.is_near(410.99, 0.001)
+  forecast = make_forecast(plan, :thin, plan.start + day)
+  expect forecast.headroom_km == 0.0 and forecast.schedule.pairs.size == 1
+  expect forecast.averages is some(averages) and averages.highest_km.is_near(410.99, 0.001)
 }
 
 // Flown again with headroom, the usual pair is paid for, and is shrunk under the lowered ceiling.
 test "an aim that a last pair would overshoot gives way to the ceiling" {
   plan = with_last_pair(aiming_at_ceiling())
-  outlook = forecast(plan, :thin, plan.start + day)
-  expect outlook.headroom_km == 2.0 and outlook.schedule.pairs.size == 1
-  expect outlook.averages is some(averages) and averages.highest_km.is_near(408.99, 0.001)
+  forecast = make_forecast(plan, :thin, plan.start + day)
+  expect forecast.headroom_km == 2.0 and forecast.schedule.pairs.size == 1
+  expect forecast.averages is some(averages) and averages.highest_km.is_near(408.99, 0.001)
 }
 
 // The climb is so long that the shrunken pair's second burn comes a second before the usual one's.
@@ -232,21 +232,21 @@ test "a shrunken pair waits until its own burns are allowed" {
   var plan = aiming_at_ceiling()
   plan.craft = Craft { ..plan.craft, fuel_kg: 20 }
   plan.band = Band { floor_km: 400.0, ceiling_km: 800.0, aim_km: 800.0 }
-  pair = forecast(plan, :thin, plan.start + day).schedule.pairs[0]
+  pair = make_forecast(plan, :thin, plan.start + day).schedule.pairs[0]
   (revolution, flight) = after_revolution(launch(plan, :thin)) else panic("it goes round")
   usual = Departure(plan, 0.0, revolution, flight).usual_pair()
   expect usual.second.at == pair.second.at + 1
 
   at = each(pair.first.at, pair.second.at)
   plan.forbidden = Periods([Period { from: at, to: at }])
-  outlook = forecast(plan, :thin, plan.start + day)
-  expect outlook.headroom_km == 0.0 and outlook.schedule.pairs[0].first.at == pair.first.at + 1
+  forecast = make_forecast(plan, :thin, plan.start + day)
+  expect forecast.headroom_km == 0.0 and forecast.schedule.pairs[0].first.at == pair.first.at + 1
 }
 
 test "a pair that's listed just before the end doesn't overshoot unseen" {
   plan = if each(false, true) { with_last_pair(aiming_at_ceiling()) } else { aiming_at_ceiling() }
-  pair = forecast(plan, :thin, plan.start + day).schedule.pairs[0]
-  expect forecast(plan, :thin, pair.second.at + each(1, 3600)).schedule.pairs == [pair]
+  pair = make_forecast(plan, :thin, plan.start + day).schedule.pairs[0]
+  expect make_forecast(plan, :thin, pair.second.at + each(1, 3600)).schedule.pairs == [pair]
 }
 
 test "an aim that the average would drift up from gives way to the ceiling, and no further" {
@@ -255,9 +255,9 @@ test "an aim that the average would drift up from gives way to the ceiling, and 
     .replace(`"area_m2": 1.5`, `"area_m2": 0.001`)
   var plan = parse(source)
   plan.band = Band { ..plan.band, aim_km: 1244.1 }
-  expect forecast(plan, :thin, plan.start + 30 * day).headroom_km == 0.0
+  expect make_forecast(plan, :thin, plan.start + 30 * day).headroom_km == 0.0
 
-  long = forecast(plan, :thin, plan.start + 500 * day)
+  long = make_forecast(plan, :thin, plan.start + 500 * day)
   expect long.headroom_km > 0.1 and long.schedule.pairs.size == 1
   expect long.averages is some(averages) and 1244.0 < averages.highest_km <= 1244.2
 }
@@ -299,8 +299,8 @@ test "a band from 1 mm to 1 km wide is held from below, and never overshot" (
   ceiling_km = floor_km + F64(width * Int(10).pow(scale)) / 1e6
   plan.band = band_of(floor_km, ceiling_km, aim)
   end = plan.start + 20 * day
-  outlook = forecast(plan, case, end + day)
-  pairs = outlook.schedule.pairs
+  forecast = make_forecast(plan, case, end + day)
+  pairs = forecast.schedule.pairs
 
   var flight = launch(plan, case), flown = 0
   while flight.now < end {
@@ -313,7 +313,7 @@ test "a band from 1 mm to 1 km wide is held from below, and never overshot" (
       flown += 1
     } else if average_km < floor_km - 0.1 {
       // Three weeks of drift never call for so much headroom, so only a shortage excuses this.
-      expect outlook.shortage is some(shortage) and shortage.at <= flight.now
+      expect forecast.shortage is some(shortage) and shortage.at <= flight.now
     }
   }
 
@@ -324,9 +324,9 @@ test "a band from 1 mm to 1 km wide is held from below, and never overshot" (
 test "a low band that's a kilometer wide is held against the drag" {
   source = changed(`295, "apogee_km": 305`, `279, "apogee_km": 279`)
     .replace(`"floor_km": 290, "ceiling_km": 310`, `"floor_km": 280, "ceiling_km": 281`)
-  outlook = whole_life(source, :dense)
-  averages = outlook.averages else panic("it went round")
-  expect outlook.schedule.pairs.size > 5
+  forecast = whole_life(source, :dense)
+  averages = forecast.averages else panic("it went round")
+  expect forecast.schedule.pairs.size > 5
   expect 280.0 <= averages.highest_km <= 281.0
 }
 
@@ -376,12 +376,12 @@ test "while there's fuel, every pair puts the average back in the band" (
   floor_km = flight.fly_revolution().average_km + 0.1
   ceiling_km = floor_km + F64(width) / 1000.0
   band = band_of(floor_km, ceiling_km, aim)
-  outlook = forecast(Mission { ..plan, band }, case, plan.start + 2 * day)
+  forecast = make_forecast(Mission { ..plan, band }, case, plan.start + 2 * day)
 
   // A lift to an aim can overshoot at once, and the floor gives way if that takes much headroom.
-  low_km = if aim is none { floor_km } else { band.lowered(outlook.headroom_km).floor_km }
-  expect not outlook.schedule.pairs.is_empty()
-  for pair in outlook.schedule.pairs {
+  low_km = if aim is none { floor_km } else { band.lowered(forecast.headroom_km).floor_km }
+  expect not forecast.schedule.pairs.is_empty()
+  for pair in forecast.schedule.pairs {
     flight.fly_pair(pair)
     expect low_km <= flight.fly_revolution().average_km <= ceiling_km
   }
@@ -415,10 +415,10 @@ test "a lift to an aim reaches the band without headroom, however its transfer e
   ceiling_km = floor_km + F64(width) / 10.0
   band = band_of(floor_km, ceiling_km, aim * 3 / 4)
   end = max(flight.now, plan.start + 60 * closed) + 90 * 60
-  outlook = forecast(Mission { ..plan, band }, case, end)
+  forecast = make_forecast(Mission { ..plan, band }, case, end)
 
-  [pair] = outlook.schedule.pairs else panic("there should be one pair")
-  expect outlook.headroom_km == 0.0
+  [pair] = forecast.schedule.pairs else panic("there should be one pair")
+  expect forecast.headroom_km == 0.0
   expect pair.first.at == max(flight.now, plan.start + 60 * closed + 1)
   expect average_after(flight, pair) is some(km) and floor_km <= km <= ceiling_km
 }
@@ -429,9 +429,9 @@ test "the floor of a 10 m band gives way if a lift to the aim would overshoot it
   (first, _) = after_revolution(launch(plan, :thin)) else panic("it's high enough to go round")
   floor_km = first.average_km + 0.1
   plan.band = band_of(floor_km, floor_km + 0.01, 0)
-  outlook = forecast(plan, :thin, plan.start + 2 * day)
-  expect outlook.headroom_km == 0.01
-  expect outlook.averages is some(averages) and averages.highest_km.is_near(floor_km, 0.005)
+  forecast = make_forecast(plan, :thin, plan.start + 2 * day)
+  expect forecast.headroom_km == 0.01
+  expect forecast.averages is some(averages) and averages.highest_km.is_near(floor_km, 0.005)
 }
 
 type DeepFloor = Int where 135 <= it <= 185
@@ -441,11 +441,11 @@ type Lead = Int where 0 <= it <= 40
 // Tries larger pairs 5 km apart, up to twice the height from reentry to the middle of the band.
 fn could_be_saved(
   plan: Mission,
-  outlook: Forecast,
+  forecast: Forecast,
   revolution: Revolution,
   flight: Flight,
 ) -> Bool {
-  (band, headroom_km) = (plan.band, outlook.headroom_km)
+  (band, headroom_km) = (plan.band, forecast.headroom_km)
   (low_km, high_km) = (band.lowered(headroom_km).floor_km, band.ceiling_km - headroom_km)
   if revolution.average_km >= low_km { return false }
 
@@ -453,7 +453,7 @@ fn could_be_saved(
   var extra_km = 0.0
   while extra_km < low_km + high_km - 2.0 * plan.reentry_km {
     pair = departure.pair_to(departure.usual_radius_km() + extra_km)
-    if outlook.schedule.can_afford(pair)
+    if forecast.schedule.can_afford(pair)
         and after_pair(flight, pair) is some(lifted)
         and after_revolution(lifted) is some((next, _))
         and low_km <= next.average_km <= high_km {
@@ -483,10 +483,10 @@ test "a craft isn't left to come down while a pair that it could pay for would r
   }
 
   plan.band = band_of(F64(floor), F64(floor + width), aim)
-  outlook = forecast(plan, case, plan.start + 3 * day)
+  forecast = make_forecast(plan, case, plan.start + 3 * day)
 
   var flight = launch(plan, case)
-  for pair in outlook.schedule.pairs {
+  for pair in forecast.schedule.pairs {
     while flight.now < pair.first.at { _ = flight.fly_revolution() }
     flight.fly_pair(pair)
     if after_revolution(flight) is some((next, _)) {
@@ -494,9 +494,9 @@ test "a craft isn't left to come down while a pair that it could pay for would r
     }
   }
 
-  while outlook.reentry is not none {
+  while forecast.reentry is not none {
     revolution = flight.fly_revolution() catch _ { break }
-    expect not could_be_saved(plan, outlook, revolution, flight)
+    expect not could_be_saved(plan, forecast, revolution, flight)
   }
 }
 
@@ -520,10 +520,10 @@ test "a lift passes its aim by little more than the usual pair would fall short 
   }
 
   plan.band = Band { floor_km, ceiling_km: floor_km + F64(width), aim_km }
-  outlook = forecast(plan, case, plan.start + 2 * day)
+  forecast = make_forecast(plan, case, plan.start + 2 * day)
 
   var flight = launch(plan, case)
-  for pair in outlook.schedule.pairs {
+  for pair in forecast.schedule.pairs {
     var revolution = flight.fly_revolution()
     while flight.now < pair.first.at { revolution = flight.fly_revolution() }
     usual = Departure(plan, 0.0, revolution, flight).usual_pair()
@@ -568,15 +568,15 @@ test "the fuel is never said to run out while it would pay for a climb of 10 m" 
   plan.band = Band { floor_km: 300.0, ceiling_km: 300.0 + F64(width) }
   plan.forbidden = Periods([Period { from: plan.start, to: plan.start + 3600 * closed }])
 
-  outlook = forecast(plan, case, plan.start + 10 * day)
-  schedule = outlook.schedule
+  forecast = make_forecast(plan, case, plan.start + 10 * day)
+  schedule = forecast.schedule
   expect schedule.left_kg >= 0.1
   expect schedule.pairs.all(pair => pair.first.at > plan.start + 3600 * closed)
-  if outlook.shortage is none { return }
+  if forecast.shortage is none { return }
 
   // A small climb takes half its height times the orbit's angular speed, which is greatest lowest
   // down. Rounding each burn up adds under 2 mg.
-  lowest_km = (outlook.averages else panic("it went round")).lowest_km
+  lowest_km = (forecast.averages else panic("it went round")).lowest_km
   delta_v_m_s = 5.0 * (398_600.5 / (6378.0 + lowest_km).powi(3)).sqrt()
   mass_kg = F64(dry_kg) + F64(schedule.left_kg)
   expect F64(schedule.usable_kg()) < mass_kg * delta_v_m_s / (9.80665 * F64(impulse)) + 2e-6
@@ -590,19 +590,20 @@ fn closed_until(source: Str, to: Int) -> Mission {
 test "a wait runs from the lift that's first put off to the next pair, and is listed once" {
   due = life_with([]).schedule.pairs[0].first.at
   plan = closed_until(short_mission, due + each(0, 3600, 2 * day))
-  outlook = forecast(plan, :normal, due + 5 * day)
-  expect outlook.waits == [Wait { from: due, lowest_km: outlook.schedule.pairs[0].average_km }]
-  expect forecast(Mission { ..plan, lifts_ahead: false }, :normal, due + 5 * day).waits.is_empty()
+  forecast = make_forecast(plan, :normal, due + 5 * day)
+  expect forecast.waits == [Wait { from: due, lowest_km: forecast.schedule.pairs[0].average_km }]
+  expect make_forecast(Mission { ..plan, lifts_ahead: false }, :normal, due + 5 * day).waits
+    .is_empty()
 }
 
 test "a wait that no pair ends lasts until reentry or the end of the forecast" {
   due = life_with([]).schedule.pairs[0].first.at
   plan = closed_until(short_mission, 1 << 40)
-  expect forecast(plan, :normal, due).waits.is_empty()
+  expect make_forecast(plan, :normal, due).waits.is_empty()
 
-  outlook = forecast(plan, :normal, due + each(1, day, 365 * day))
-  averages = outlook.averages else panic("it went round")
-  expect outlook.waits == [Wait { from: due, lowest_km: averages.lowest_km }]
+  forecast = make_forecast(plan, :normal, due + each(1, day, 365 * day))
+  averages = forecast.averages else panic("it went round")
+  expect forecast.waits == [Wait { from: due, lowest_km: averages.lowest_km }]
 }
 
 // As the orbit sinks, 10 m gets dearer, until the 272 mg that paid for it at 290 km no longer do.
@@ -610,9 +611,9 @@ test "a wait ends with the revolution at which the fuel runs out" {
   source =
     changed(`"fuel_kg": 2`, `"fuel_kg": 1`).replace(`"reserve_kg": 0.5`, `"reserve_kg": 0.999728`)
   plan = closed_until(source, 1 << 40)
-  outlook = forecast(plan, :normal, plan.start + 365 * day)
-  shortage = outlook.shortage else panic("the fuel should run out")
-  [wait] = outlook.waits else panic("there should be one wait")
-  expect wait.from < shortage.at and outlook.reentry is not none
-  expect wait.lowest_km == outlook.averages?.lowest_km
+  forecast = make_forecast(plan, :normal, plan.start + 365 * day)
+  shortage = forecast.shortage else panic("the fuel should run out")
+  [wait] = forecast.waits else panic("there should be one wait")
+  expect wait.from < shortage.at and forecast.reentry is not none
+  expect wait.lowest_km == forecast.averages?.lowest_km
 }

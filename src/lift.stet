@@ -1,7 +1,6 @@
 // Works out the pairs of burns that could lift an orbit, and which of them the fuel pays for.
 //
-// A radius is a distance from the Earth's center. Every other length here is an altitude or a
-// climb.
+// A radius is a distance from the Earth's center, and never an altitude.
 import math { pi }
 import ./band { Band, LoweredBand }
 import ./craft { Craft, Kg }
@@ -131,18 +130,16 @@ fn Departure.last_pair(self) -> Pair? {
 pub fn Departure.pair_to(self, to_radius_km: F64) -> Pair {
   claim is_worked_out(self, result)
 
-  (from, to) = (@from_radius_km(), to_radius_km)
-  transfer = (from + to) / 2.0
-  half_period = pi * (transfer.powi(3) / earth.gravity_parameter).sqrt()
+  from_radius_km = @from_radius_km()
+  semi_major_axis_km = (from_radius_km + to_radius_km) / 2.0
+  half_period = pi * (semi_major_axis_km.powi(3) / earth.gravity_parameter).sqrt()
   coast_seconds = half_period.round().to_int(1, 86_400) else panic("a low orbit takes a few hours")
 
-  first = burn(@craft, @mass_kg, @at, speed_m_s(from, transfer) - speed_m_s(from, from))
-  second = burn(
-    @craft,
-    @mass_kg - first.fuel_kg,
-    @at + coast_seconds,
-    speed_m_s(to, to) - speed_m_s(to, transfer),
-  )
+  leaving_m_s =
+    speed_m_s(from_radius_km, semi_major_axis_km) - speed_m_s(from_radius_km, from_radius_km)
+  arriving_m_s = speed_m_s(to_radius_km, to_radius_km) - speed_m_s(to_radius_km, semi_major_axis_km)
+  first = burn(@craft, @mass_kg, @at, leaving_m_s)
+  second = burn(@craft, @mass_kg - first.fuel_kg, @at + coast_seconds, arriving_m_s)
   Pair { average_km: @revolution.average_km, first, second }
 }
 

@@ -4,7 +4,7 @@ import io
 import parallel
 import system
 import time
-import ./forecast { forecast }
+import ./forecast { make_forecast }
 import ./mission { Case, Invalid, Mission }
 import ./report { report }
 
@@ -30,7 +30,7 @@ fn run(options: Options) -> Text {
   }
 
   end = until.start_of_day().seconds()
-  report(plan, parallel.map(Case.all, case => forecast(plan, case, end)), until)
+  report(plan, parallel.map(Case.all, case => make_forecast(plan, case, end)), until)
 }
 
 fn main() -> u8 {

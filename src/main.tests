@@ -185,7 +185,7 @@ test "a damaged mission doesn't crash or hang the program" (position: u16, new_b
   plan = mission.parse(input) catch _ { return }
   _ = tasks.isolated(
     limits: tasks.Limits { cpu: :total(5s), memory: 1 << 28 },
-    () => forecast(plan, :dense, plan.start + 24 * 3600).reentry,
+    () => make_forecast(plan, :dense, plan.start + 24 * 3600).reentry,
   )
 }
 

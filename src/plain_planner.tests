@@ -219,7 +219,7 @@ fn tried(draft: Draft, closures: [Closure], flight: Flight, lift: Lift) -> (Pair
   if not can_pay(draft, lift) { return none }
 
   coast = hohmann(draft, lift, 0).second.at
-  pair = hohmann(draft, lift, try first_chance(closures, flight.now, coast))
+  pair = hohmann(draft, lift, try first_free_second(closures, flight.now, coast))
   var trial = copy flight
   trial.fly_pair(pair) catch _ { return (pair, 130.0) }
   next = trial.fly_revolution() catch _ { return (pair, 130.0) }
@@ -245,7 +245,7 @@ fn launch(draft: Draft, air: Air, density_factor: F64) -> Flight {
 }
 
 // Tries every second of the next three hours.
-fn first_chance(closures: [Closure], now: Int, coast: Int) -> Int? {
+fn first_free_second(closures: [Closure], now: Int, coast: Int) -> Int? {
   for at in now..=now + 3 * 3600 {
     if is_free(closures, at) and is_free(closures, at + coast) { return at }
   }

@@ -2,8 +2,8 @@
 part of forecast
 
 // What the listed pairs and the shortage may never do.
-pub spec fn is_safe(mission: Mission, end: Int, outlook: Forecast) -> Bool {
-  schedule = outlook.schedule
+pub spec fn is_safe(mission: Mission, end: Int, forecast: Forecast) -> Bool {
+  schedule = forecast.schedule
 
   // The schedule's own claims are about this craft's fuel and reserve.
   is_own =
@@ -18,11 +18,11 @@ pub spec fn is_safe(mission: Mission, end: Int, outlook: Forecast) -> Bool {
 
   // Every burn is after the start, and before the end and any reentry.
   are_in_flight = every pair in schedule.pairs {
-    mission.start < pair.first.at and pair.second.at < (outlook.reentry else end)
+    mission.start < pair.first.at and pair.second.at < (forecast.reentry else end)
   }
 
   // The fuel is only said to run out when a pair would touch the reserve.
-  is_short = if outlook.shortage is some(shortage) {
+  is_short = if forecast.shortage is some(shortage) {
     schedule.left_kg - shortage.needed_kg < mission.craft.reserve_kg
   } else {
     true
@@ -35,7 +35,7 @@ pub spec fn is_safe(mission: Mission, end: Int, outlook: Forecast) -> Bool {
 // takes the option, and a period that's still to end. lifts_when_due says what else it takes.
 spec fn is_called_for(mission: Mission, pair: Pair) -> Bool {
   at = pair.averts_wait_at else return pair.average_km < mission.band.floor_km
-  mission.lifts_ahead and pair.first.at < at and go_on_to(mission.forbidden, at)
+  mission.lifts_ahead and pair.first.at < at and any_ends_at_or_after(mission.forbidden, at)
 }
 
 // One revolution, and what was done about it. Only proofs keep these.
@@ -70,9 +70,9 @@ spec fn goes_on_from(flight: Flight, lap: Lap) -> Bool {
 }
 
 // The laps go on until the end, or until the craft comes down, which is then the reentry.
-pub spec fn is_finished(mission: Mission, case: Case, end: Int, outlook: Forecast) -> Bool {
-  flight = left_off(mission, case, outlook.laps, outlook.laps.size)
-  if outlook.reentry is some(at) { return reentry_in_revolution(flight) == at and at < end }
+pub spec fn is_finished(mission: Mission, case: Case, end: Int, forecast: Forecast) -> Bool {
+  flight = left_off(mission, case, forecast.laps, forecast.laps.size)
+  if forecast.reentry is some(at) { return reentry_in_revolution(flight) == at and at < end }
 
   flight.now >= end
     or (after_revolution(flight) is some((_, later)) and later.now >= end)
@@ -80,8 +80,8 @@ pub spec fn is_finished(mission: Mission, case: Case, end: Int, outlook: Forecas
 }
 
 // The schedule has the laps' pairs and no others, less one that the end cuts off.
-pub spec fn lists_what_was_flown(end: Int, outlook: Forecast) -> Bool {
-  identical(outlook.schedule.pairs, outlook.laps.filter_map(lap => listed_pair(lap, end)))
+pub spec fn lists_what_was_flown(end: Int, forecast: Forecast) -> Bool {
+  identical(forecast.schedule.pairs, forecast.laps.filter_map(lap => listed_pair(lap, end)))
 }
 
 spec fn listed_pair(lap: Lap, end: Int) -> Pair? {
@@ -90,17 +90,17 @@ spec fn listed_pair(lap: Lap, end: Int) -> Pair? {
 
 // Until the fuel runs out, every lap that's too low can pay for its usual pair or a last pair, and
 // gets it if it can. No other lap gets a pair, unless it's an early one.
-pub spec fn lifts_when_due(mission: Mission, outlook: Forecast) -> Bool {
-  every lap in outlook.laps {
-    if has_fuel(outlook, lap) and is_due(mission, outlook.headroom_km, lap) {
-      departure = departure_after(mission, outlook.headroom_km, lap)
+pub spec fn lifts_when_due(mission: Mission, forecast: Forecast) -> Bool {
+  every lap in forecast.laps {
+    if has_fuel(forecast, lap) and is_due(mission, forecast.headroom_km, lap) {
+      departure = departure_after(mission, forecast.headroom_km, lap)
       if cost_kg(departure.usual_pair()) <= spare_kg(departure) {
-        takes_first_chance(mission, outlook.headroom_km, lap, departure.usual_pair())
+        starts_when_allowed(mission, forecast.headroom_km, lap, departure.usual_pair())
       } else {
-        spends_the_rest(mission, outlook.headroom_km, lap)
+        spends_the_rest(mission, forecast.headroom_km, lap)
       }
-    } else if has_fuel(outlook, lap) and mission.lifts_ahead {
-      lifts_early(mission, outlook.headroom_km, lap)
+    } else if has_fuel(forecast, lap) and mission.lifts_ahead {
+      lifts_early(mission, forecast.headroom_km, lap)
     } else {
       lap.pair is none
     }
@@ -109,15 +109,15 @@ pub spec fn lifts_when_due(mission: Mission, outlook: Forecast) -> Bool {
 
 // The fuel runs out as a lap ends whose lift is due, and that can pay neither for its usual pair
 // nor for 10 m. By lifts_when_due, that's the first such lap, and no pair comes after it.
-pub spec fn runs_out_when_due(mission: Mission, outlook: Forecast) -> Bool {
-  shortage = outlook.shortage else return true
-  is_last = every pair in outlook.schedule.pairs { pair.second.at < shortage.at }
-  is_aloft = not (outlook.reentry is some(reentry) and reentry <= shortage.at)
-  is_last and is_aloft and any lap in outlook.laps {
-    departure = departure_after(mission, outlook.headroom_km, lap)
+pub spec fn runs_out_when_due(mission: Mission, forecast: Forecast) -> Bool {
+  shortage = forecast.shortage else return true
+  is_last = every pair in forecast.schedule.pairs { pair.second.at < shortage.at }
+  is_aloft = not (forecast.reentry is some(reentry) and reentry <= shortage.at)
+  is_last and is_aloft and any lap in forecast.laps {
+    departure = departure_after(mission, forecast.headroom_km, lap)
     lap.ended.now == shortage.at
       and lap.revolution.average_km < mission.band.floor_km
-      and is_due(mission, outlook.headroom_km, lap)
+      and is_due(mission, forecast.headroom_km, lap)
       and shortage.needed_kg == cost_kg(departure.usual_pair())
       and shortage.needed_kg > spare_kg(departure)
       and not pays_for_10_m(departure)
@@ -126,24 +126,24 @@ pub spec fn runs_out_when_due(mission: Mission, outlook: Forecast) -> Bool {
 
 // Unless the fuel runs out, every lift that falls due is followed by a listed pair, or the forecast
 // names the first one that isn't. It names no other.
-pub spec fn hides_no_lift(mission: Mission, outlook: Forecast) -> Bool {
-  from = outlook.unmet_from
-    else return every lap in outlook.laps { not is_unmet(mission, outlook, lap) }
+pub spec fn hides_no_lift(mission: Mission, forecast: Forecast) -> Bool {
+  from = forecast.unmet_from
+    else return every lap in forecast.laps { not is_unmet(mission, forecast, lap) }
 
-  is_real = any lap in outlook.laps { lap.ended.now == from and is_unmet(mission, outlook, lap) }
-  is_real and every lap in outlook.laps {
-    if is_unmet(mission, outlook, lap) { from <= lap.ended.now }
+  is_real = any lap in forecast.laps { lap.ended.now == from and is_unmet(mission, forecast, lap) }
+  is_real and every lap in forecast.laps {
+    if is_unmet(mission, forecast, lap) { from <= lap.ended.now }
   }
 }
 
-spec fn is_unmet(mission: Mission, outlook: Forecast, lap: Lap) -> Bool {
-  outlook.shortage is none
-    and is_due(mission, outlook.headroom_km, lap)
-    and not (outlook.schedule.pairs.last() is some(pair) and lap.ended.now <= pair.first.at)
+spec fn is_unmet(mission: Mission, forecast: Forecast, lap: Lap) -> Bool {
+  forecast.shortage is none
+    and is_due(mission, forecast.headroom_km, lap)
+    and not (forecast.schedule.pairs.last() is some(pair) and lap.ended.now <= pair.first.at)
 }
 
-spec fn has_fuel(outlook: Forecast, lap: Lap) -> Bool {
-  not (outlook.shortage is some(shortage) and shortage.at <= lap.ended.now)
+spec fn has_fuel(forecast: Forecast, lap: Lap) -> Bool {
+  not (forecast.shortage is some(shortage) and shortage.at <= lap.ended.now)
 }
 
 spec fn is_due(mission: Mission, headroom_km: F64, lap: Lap) -> Bool {
@@ -156,8 +156,8 @@ spec fn departure_after(mission: Mission, headroom_km: F64, lap: Lap) -> Departu
 
 // There are two excuses for no pair: every start in the next three hours is forbidden, or the craft
 // would reenter before the second burn and no other pair takes its place.
-spec fn takes_first_chance(mission: Mission, headroom_km: F64, lap: Lap, lift: Pair) -> Bool {
-  pair = at_first_chance(mission, lap.ended.now, lift) else return lap.pair is none
+spec fn starts_when_allowed(mission: Mission, headroom_km: F64, lap: Lap, lift: Pair) -> Bool {
+  pair = at_first_allowed_second(mission, lap.ended.now, lift) else return lap.pair is none
   flown = lap.pair else return after_pair(lap.ended, pair) is none
   due = DueLift { mission, headroom_km, revolution: lap.revolution, flight: lap.ended }
   identical(flown, pair) or may_replace(due, pair, flown)
@@ -170,7 +170,7 @@ spec fn spends_the_rest(mission: Mission, headroom_km: F64, lap: Lap) -> Bool {
   last = pair_for(mission, headroom_km, lap.revolution, flight) else return false
   cost_kg(last) <= spare_kg(departure)
     and is_highest(departure, last)
-    and if at_first_chance(mission, flight.now, last) is some(pair)
+    and if at_first_allowed_second(mission, flight.now, last) is some(pair)
         and after_pair(flight, pair) is not none {
           identical(lap.pair, some(pair))
         } else {
@@ -191,22 +191,22 @@ spec fn lifts_early(mission: Mission, headroom_km: F64, lap: Lap) -> Bool {
 
 // If a lift has to wait within 365 days of a chance, then a pair was flown at or since that chance,
 // or it wasn't the last one. The one excuse is a pair that the craft wouldn't have lived to finish.
-pub spec fn only_waits_if_it_must(mission: Mission, outlook: Forecast) -> Bool {
-  every wait in 0..outlook.laps.size {
-    every chance in 0..wait { not is_missed(mission, outlook, chance, wait) }
+pub spec fn only_waits_if_it_must(mission: Mission, forecast: Forecast) -> Bool {
+  every wait in 0..forecast.laps.size {
+    every chance in 0..wait { not is_missed(mission, forecast, chance, wait) }
   }
 }
 
-spec fn is_missed(mission: Mission, outlook: Forecast, chance: Int, wait: Int) -> Bool {
-  laps = outlook.laps
-  coasts_into_wait(mission, outlook, chance, wait)
-    and is_chance(mission, outlook.headroom_km, laps[chance].revolution, laps[chance].ended)
+spec fn is_missed(mission: Mission, forecast: Forecast, chance: Int, wait: Int) -> Bool {
+  laps = forecast.laps
+  coasts_into_wait(mission, forecast, chance, wait)
+    and is_chance(mission, forecast.headroom_km, laps[chance].revolution, laps[chance].ended)
     and laps[wait].ended.now - laps[chance].ended.now <= 365 * 24 * 3600
 }
 
 // From one lap to a later one whose lift has to wait, there's no pair and no further chance.
-spec fn coasts_into_wait(mission: Mission, outlook: Forecast, from: Int, wait: Int) -> Bool {
-  (laps, headroom_km) = (outlook.laps, outlook.headroom_km)
+spec fn coasts_into_wait(mission: Mission, forecast: Forecast, from: Int, wait: Int) -> Bool {
+  (laps, headroom_km) = (forecast.laps, forecast.headroom_km)
   if not (0 <= from < wait < laps.size) { return false }
 
   is_idle = every at in from..wait {
@@ -219,7 +219,7 @@ spec fn coasts_into_wait(mission: Mission, outlook: Forecast, from: Int, wait: I
 
   is_idle
     and is_closed
-    and has_fuel(outlook, laps[wait])
+    and has_fuel(forecast, laps[wait])
     and is_blocked(mission, headroom_km, laps[wait].revolution, laps[wait].ended)
 }
 
@@ -255,15 +255,15 @@ pub spec fn stays_under_ceiling(mission: Mission, laps: [Lap]) -> Bool {
 }
 
 // Nor is the average of the revolution that the end cuts through.
-pub spec fn ends_under_ceiling(mission: Mission, case: Case, end: Int, outlook: Forecast) -> Bool {
-  left_off(mission, case, outlook.laps, outlook.laps.size).now >= end
-    or not goes_over_next(mission, case, outlook)
+pub spec fn ends_under_ceiling(mission: Mission, case: Case, end: Int, forecast: Forecast) -> Bool {
+  left_off(mission, case, forecast.laps, forecast.laps.size).now >= end
+    or not goes_over_next(mission, case, forecast)
 }
 
 // The orbit has been lifted, and the revolution after the last lap is over the ceiling.
-spec fn goes_over_next(mission: Mission, case: Case, outlook: Forecast) -> Bool {
-  flight = left_off(mission, case, outlook.laps, outlook.laps.size)
-  outlook.schedule.pairs.size > 0
+spec fn goes_over_next(mission: Mission, case: Case, forecast: Forecast) -> Bool {
+  flight = left_off(mission, case, forecast.laps, forecast.laps.size)
+  forecast.schedule.pairs.size > 0
     and after_revolution(flight) is some((revolution, _))
     and revolution.average_km > mission.band.ceiling_km
 }

@@ -2,7 +2,7 @@
 import ./band { Band }
 import ./craft { Craft, DryMass, Mass, Positive }
 import ./forbidden { Period, Periods }
-import ./forecast { forecast }
+import ./forecast { make_forecast }
 import ./mission { Case, DensityFactors, parse }
 import ./orbit { Elements }
 import ./samples { short_mission }
@@ -10,7 +10,7 @@ import ./samples { short_mission }
 const until = time.Date { year: 2027, month: 3, day: 4 }
 
 fn printed(plan: Mission, case: Case) -> Text {
-  report(plan, [forecast(plan, case, until.start_of_day().seconds())], until)
+  report(plan, [make_forecast(plan, case, until.start_of_day().seconds())], until)
 }
 
 data Line { pair: Int, at: Int, used_kg: Kg, left_kg: Kg, average_km: F64? }
@@ -135,13 +135,13 @@ test "the report only speaks of lifts that it lists, or of one for which no pair
   var plan = parse(short_mission)
   plan.craft = Craft { ..plan.craft, fuel_kg: Kg.units(100 * usable), reserve_kg: 0 }
   plan.band = Band { floor_km: 299.0, ceiling_km: 301.0 }
-  var outlook = forecast(plan, case, plan.start + 60 * flown)
-  outlook.headroom_km = F64(headroom) / 1e5
+  var forecast = make_forecast(plan, case, plan.start + 60 * flown)
+  forecast.headroom_km = F64(headroom) / 1e5
 
-  text = report(plan, [outlook], until)
+  text = report(plan, [forecast], until)
   lines = text.lines()
   var said = lines.filter(line => line.contains("lift"))
-  if outlook.unmet_from is some(at) {
+  if forecast.unmet_from is some(at) {
     expect said.remove(0)
       == "A lift is due from {timestamp(at)}, but no pair fits before the forecast ends."
   }
@@ -149,7 +149,7 @@ test "the report only speaks of lifts that it lists, or of one for which no pair
   if headroom == 0 {
     expect said.is_empty()
   } else if lines.any(line => burn_line(line) is not none) {
-    clear = "{outlook.headroom_km.to_fixed(2)} km clear of the ceiling"
+    clear = "{forecast.headroom_km.to_fixed(2)} km clear of the ceiling"
     expect said == ["The average drifts up between burns, so lifts stay {clear}."]
   } else {
     expect said == ["No lift is made, since the average would later drift over the ceiling."]
