@@ -3,7 +3,7 @@
 // Each function takes a flight, and the revolution that it has just ended.
 import ./flight { Flight, Revolution, after_revolution }
 import ./forbidden { any_ends_at_or_after, earliest_start, is_allowed }
-import ./lift { Departure, departure_of, pays_for_10_m }
+import ./lift { Departure, pays_for_10_m }
 import ./mission { Mission }
 import ./schedule { Pair }
 
@@ -81,7 +81,7 @@ pub fn pair_for(
   claim if result is some(pair) {
     pair.first.at == flight.now and flight.mass_kg - pair.fuel_kg() >= kept_kg
   } else {
-    not pays_for_10_m(departure_of(mission, headroom_km, revolution, flight))
+    not pays_for_10_m(Departure(mission, headroom_km, revolution, flight))
   }
 
   Departure(mission, headroom_km, revolution, flight).affordable().pair()

@@ -32,6 +32,8 @@ fn attempt(mission: Mission, case: Case, end: Int, headroom_km: F64) -> Attempt 
     invariant if forecast.shortage is some(shortage) { shortage.at <= flight.now }
     invariant identical(flight, left_off(mission, case, forecast.laps, forecast.laps.size))
 
+    invariant identical(forecast.headroom_km, headroom_km)
+    invariant if forecast.unmet_from is some(from) { from <= flight.now }
     invariant lifts_when_due(mission, forecast)
     invariant starts_if_clear(mission, forecast)
     invariant runs_out_when_due(mission, forecast)
@@ -62,7 +64,9 @@ fn attempt(mission: Mission, case: Case, end: Int, headroom_km: F64) -> Attempt 
     spec ended = flight
     departure = Departure(mission, headroom_km, revolution, flight)
     pair = forecast.tend(mission, revolution, edit flight)
-    forecast.laps = proof_only(forecast.laps + [Lap { revolution, ended, pair, resumed: flight }])
+    spec latest = Lap { revolution, ended, pair, resumed: flight }
+    proof one_more_is_tended(mission, forecast, latest)
+    forecast.laps = proof_only(forecast.laps + [latest])
     if pair is some(flown) and flight.now < end { forecast.schedule.book(flown) }
     forecast.track_unmet(departure)
   }
@@ -79,6 +83,21 @@ fn Forecast.tend(
 ) -> Pair? {
   claim flight.mass_kg == old flight.mass_kg - if result is some(pair) { cost_kg(pair) } else { 0 }
   claim if result is some(pair) { is_called_for(mission, pair) and is_clear(mission, pair) }
+  claim if result is some(pair) {
+    cost_kg(pair) <= spare_kg(Departure(mission, @headroom_km, revolution, old flight))
+  }
+
+  claim if (old @shortage) is not none { @shortage == old @shortage and result is none }
+  claim if (old @shortage) is none {
+    lap = Lap { revolution, ended: old flight, pair: result, resumed: flight }
+    match @shortage {
+      none =>
+        is_tended(mission, @headroom_km, lap) and starts_if_it_should(mission, @headroom_km, lap)
+      some(shortage) => result is none and runs_out(mission, @headroom_km, lap, shortage)
+    }
+  }
+
+  claim flies_its_pair(Lap { revolution, ended: old flight, pair: result, resumed: flight })
 
   // A shortage ends the upkeep for good.
   if @shortage is not none { return none }
@@ -134,4 +153,10 @@ fn launch(mission: Mission, case: Case) -> Flight {
     mass_kg: craft.dry_mass_kg + craft.fuel_kg,
     now: mission.start,
   }
+}
+
+// This step is too slow to find among all that's known in the flight loop.
+proof fn one_more_is_tended(mission: Mission, forecast: Forecast, latest: Lap) {
+  require lifts_when_due(mission, forecast) and is_tended_while_fueled(mission, forecast, latest)
+  claim every lap in forecast.laps + [latest] { is_tended_while_fueled(mission, forecast, lap) }
 }

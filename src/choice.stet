@@ -4,8 +4,8 @@
 // exact for circles. So where a pair lands is only known by flying it, on a copy of the flight.
 import ./craft { Kg }
 import ./flight { Flight, Revolution, after_pair, after_revolution }
-import ./forbidden { earliest_start }
-import ./lift { Departure, cost_kg, departure_of, spare_kg }
+import ./forbidden { earliest_start, is_allowed }
+import ./lift { Departure, cost_kg, spare_kg }
 import ./mission { Mission }
 import ./schedule { Pair }
 
@@ -29,6 +29,9 @@ pub type Choice =
 
 // A due lift gets the usual pair, resized if that would miss the band, or else a last pair.
 pub fn DueLift.choice(self) -> Choice {
+  claim is_right_choice(self, result)
+  claim if result is :fly(pair) { is_paid_for(self, pair) and is_timely(self, pair) }
+
   departure = @departure()
   match departure.affordable() {
     :usual(planned) => {
@@ -45,6 +48,7 @@ pub fn DueLift.choice(self) -> Choice {
 fn DueLift.resized_pair(self, usual: Pair) -> Pair? {
   proved require @flight.now <= usual.first.at
   claim if result is some(pair) { is_paid_for(self, pair) and may_replace(self, usual, pair) }
+  claim if result is some(pair) { is_timely(self, pair) }
 
   band = @departure().band
   landing = @landing(usual)
@@ -59,6 +63,7 @@ fn DueLift.resized_pair(self, usual: Pair) -> Pair? {
 // Searches by halving. The first try goes `lack_km` higher than the usual pair.
 fn DueLift.larger_pair(self, usual: Landing, lack_km: F64) -> Pair? {
   claim if result is some(pair) { is_paid_for(self, pair) and reaches_band(self, pair) }
+  claim if result is some(pair) { is_timely(self, pair) }
 
   usual_radius_km = @departure().usual_radius_km()
   var too_little_km = 0.0, too_much_km = 2.0 * lack_km
@@ -129,9 +134,31 @@ fn DueLift.departure(self) -> Departure { Departure(@mission, @headroom_km, @rev
 
 // What the claims mean.
 
+// The usual pair or the last pair is put off to its first allowed second. Only the usual one may be
+// replaced.
+spec fn is_right_choice(lift: DueLift, choice: Choice) -> Bool {
+  DueLift { mission, headroom_km, revolution, flight } = lift
+  departure = Departure(mission, headroom_km, revolution, flight)
+  needed_kg = cost_kg(departure.usual_pair())
+  planned = departure.affordable().pair() else return choice is :out_of_fuel(kg) and kg == needed_kg
+  pair = at_first_allowed_second(mission, flight.now, planned) else return choice is :no_start
+  choice is :fly(flown)
+    and (identical(flown, pair)
+      or (needed_kg <= spare_kg(departure) and may_replace(lift, pair, flown)))
+}
+
 spec fn is_paid_for(lift: DueLift, pair: Pair) -> Bool {
   DueLift { mission, headroom_km, revolution, flight } = lift
-  cost_kg(pair) <= spare_kg(departure_of(mission, headroom_km, revolution, flight))
+  cost_kg(pair) <= spare_kg(Departure(mission, headroom_km, revolution, flight))
+}
+
+// The pair is for this revolution, doesn't start before it ends, and has no forbidden burn.
+spec fn is_timely(lift: DueLift, pair: Pair) -> Bool {
+  pair.average_km == lift.revolution.average_km
+    and pair.averts_wait_at is none
+    and lift.flight.now <= pair.first.at
+    and is_allowed(lift.mission.forbidden, pair.first.at)
+    and is_allowed(lift.mission.forbidden, pair.second.at)
 }
 
 // The usual pair only gives way if it would come down, leave the orbit too low or, with an aim,
@@ -154,7 +181,7 @@ spec fn reaches_band(lift: DueLift, flown: Pair) -> Bool {
   band = mission.band
   is_enough = landing_km(flight, flown) is some(km)
     and band.lowered(headroom_km).floor_km <= km <= band.ceiling_km - headroom_km
-  departure = departure_of(mission, headroom_km, revolution, flight)
+  departure = Departure(mission, headroom_km, revolution, flight)
   is_enough and any radius_km: F64 {
     identical(
       at_first_allowed_second(mission, flight.now, departure.pair_to(radius_km)),

@@ -5,10 +5,14 @@ part of forecast
 // of a chance from which the look ahead finds a wait.
 spec fn starts_if_clear(mission: Mission, forecast: Forecast) -> Bool {
   every lap in forecast.laps {
-    if has_fuel(forecast, lap) and should_start(mission, forecast.headroom_km, lap) {
-      lap.pair is not none or is_doomed(mission, forecast.headroom_km, lap)
-    }
+    if has_fuel(forecast, lap) { starts_if_it_should(mission, forecast.headroom_km, lap) }
   }
+}
+
+spec fn starts_if_it_should(mission: Mission, headroom_km: F64, lap: Lap) -> Bool {
+  not should_start(mission, headroom_km, lap)
+    or lap.pair is not none
+    or is_doomed(mission, headroom_km, lap)
 }
 
 spec fn should_start(mission: Mission, headroom_km: F64, lap: Lap) -> Bool {

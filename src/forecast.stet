@@ -9,7 +9,7 @@ import ./choice { DueLift, at_first_allowed_second, may_replace }
 import ./craft { Kg }
 import ./flight { Conditions, Flight, Revolution, after_pair, after_revolution }
 import ./forbidden { any_ends_at_or_after, is_allowed }
-import ./lift { Departure, cost_kg, departure_of, is_highest, pays_for_10_m, spare_kg }
+import ./lift { Departure, cost_kg, is_highest, pays_for_10_m, spare_kg }
 import ./mission { Case, Mission }
 import ./schedule { Pair, Schedule }
 

@@ -26,6 +26,11 @@ pub fn Departure.new(
   revolution: Revolution,
   flight: Flight,
 ) -> Departure {
+  // The other claims rely on these, since they make their departures here too.
+  claim identical(result.revolution, revolution) and identical(result.craft, mission.craft)
+  claim result.at == flight.now and result.mass_kg == flight.mass_kg
+  claim identical(result.band, mission.band.lowered(headroom_km))
+
   Departure {
     revolution,
     at: flight.now,
@@ -157,16 +162,6 @@ fn burn(craft: Craft, mass_kg: Kg, at: Int, delta_v_m_s: F64) -> Burn {
 }
 
 // What the claims mean.
-
-pub spec fn departure_of(
-  mission: Mission,
-  headroom_km: F64,
-  revolution: Revolution,
-  flight: Flight,
-) -> Departure {
-  band = mission.band.lowered(headroom_km)
-  Departure { revolution, at: flight.now, band, craft: mission.craft, mass_kg: flight.mass_kg }
-}
 
 pub spec fn cost_kg(pair: Pair) -> Kg { pair.first.fuel_kg + pair.second.fuel_kg }
 

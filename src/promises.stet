@@ -62,11 +62,12 @@ spec fn goes_on_from(flight: Flight, lap: Lap) -> Bool {
   after_revolution(flight) is some((revolution, ended))
     and identical(revolution, lap.revolution)
     and identical(ended, lap.ended)
-    and if lap.pair is some(pair) {
-      ended.now <= pair.first.at and identical(after_pair(ended, pair), some(lap.resumed))
-    } else {
-      identical(ended, lap.resumed)
-    }
+    and flies_its_pair(lap)
+}
+
+spec fn flies_its_pair(lap: Lap) -> Bool {
+  pair = lap.pair else return identical(lap.ended, lap.resumed)
+  lap.ended.now <= pair.first.at and identical(after_pair(lap.ended, pair), some(lap.resumed))
 }
 
 // The laps go on until the end, or until the craft comes down, which is then the reentry.
@@ -91,19 +92,24 @@ spec fn listed_pair(lap: Lap, end: Int) -> Pair? {
 // Until the fuel runs out, every lap that's too low can pay for its usual pair or a last pair, and
 // gets it if it can. No other lap gets a pair, unless it's an early one.
 pub spec fn lifts_when_due(mission: Mission, forecast: Forecast) -> Bool {
-  every lap in forecast.laps {
-    if has_fuel(forecast, lap) and is_due(mission, forecast.headroom_km, lap) {
-      departure = departure_after(mission, forecast.headroom_km, lap)
-      if cost_kg(departure.usual_pair()) <= spare_kg(departure) {
-        starts_when_allowed(mission, forecast.headroom_km, lap, departure.usual_pair())
-      } else {
-        spends_the_rest(mission, forecast.headroom_km, lap)
-      }
-    } else if has_fuel(forecast, lap) and mission.lifts_ahead {
-      lifts_early(mission, forecast.headroom_km, lap)
-    } else {
-      lap.pair is none
-    }
+  every lap in forecast.laps { is_tended_while_fueled(mission, forecast, lap) }
+}
+
+spec fn is_tended_while_fueled(mission: Mission, forecast: Forecast, lap: Lap) -> Bool {
+  if has_fuel(forecast, lap) {
+    is_tended(mission, forecast.headroom_km, lap)
+  } else {
+    lap.pair is none
+  }
+}
+
+spec fn is_tended(mission: Mission, headroom_km: F64, lap: Lap) -> Bool {
+  if is_due(mission, headroom_km, lap) {
+    gets_its_pair(mission, headroom_km, lap)
+  } else if mission.lifts_ahead {
+    lifts_early(mission, headroom_km, lap)
+  } else {
+    lap.pair is none
   }
 }
 
@@ -113,15 +119,19 @@ pub spec fn runs_out_when_due(mission: Mission, forecast: Forecast) -> Bool {
   shortage = forecast.shortage else return true
   is_last = every pair in forecast.schedule.pairs { pair.second.at < shortage.at }
   is_aloft = not (forecast.reentry is some(reentry) and reentry <= shortage.at)
-  is_last and is_aloft and any lap in forecast.laps {
-    departure = departure_after(mission, forecast.headroom_km, lap)
-    lap.ended.now == shortage.at
-      and lap.revolution.average_km < mission.band.floor_km
-      and is_due(mission, forecast.headroom_km, lap)
-      and shortage.needed_kg == cost_kg(departure.usual_pair())
-      and shortage.needed_kg > spare_kg(departure)
-      and not pays_for_10_m(departure)
-  }
+  is_last
+    and is_aloft
+    and any lap in forecast.laps { runs_out(mission, forecast.headroom_km, lap, shortage) }
+}
+
+spec fn runs_out(mission: Mission, headroom_km: F64, lap: Lap, shortage: Shortage) -> Bool {
+  departure = departure_after(mission, headroom_km, lap)
+  lap.ended.now == shortage.at
+    and lap.revolution.average_km < mission.band.floor_km
+    and is_due(mission, headroom_km, lap)
+    and shortage.needed_kg == cost_kg(departure.usual_pair())
+    and shortage.needed_kg > spare_kg(departure)
+    and not pays_for_10_m(departure)
 }
 
 // Unless the fuel runs out, every lift that falls due is followed by a listed pair, or the forecast
@@ -151,7 +161,16 @@ spec fn is_due(mission: Mission, headroom_km: F64, lap: Lap) -> Bool {
 }
 
 spec fn departure_after(mission: Mission, headroom_km: F64, lap: Lap) -> Departure {
-  departure_of(mission, headroom_km, lap.revolution, lap.ended)
+  Departure(mission, headroom_km, lap.revolution, lap.ended)
+}
+
+spec fn gets_its_pair(mission: Mission, headroom_km: F64, lap: Lap) -> Bool {
+  departure = departure_after(mission, headroom_km, lap)
+  if cost_kg(departure.usual_pair()) <= spare_kg(departure) {
+    starts_when_allowed(mission, headroom_km, lap, departure.usual_pair())
+  } else {
+    spends_the_rest(mission, headroom_km, lap)
+  }
 }
 
 // There are two excuses for no pair: every start in the next three hours is forbidden, or the craft
@@ -167,7 +186,7 @@ spec fn starts_when_allowed(mission: Mission, headroom_km: F64, lap: Lap, lift: 
 // swapped for another.
 spec fn spends_the_rest(mission: Mission, headroom_km: F64, lap: Lap) -> Bool {
   (flight, departure) = (lap.ended, departure_after(mission, headroom_km, lap))
-  last = pair_for(mission, headroom_km, lap.revolution, flight) else return false
+  last = departure.affordable().pair() else return false
   cost_kg(last) <= spare_kg(departure)
     and is_highest(departure, last)
     and if at_first_allowed_second(mission, flight.now, last) is some(pair)
