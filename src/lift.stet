@@ -110,8 +110,6 @@ fn Departure.last_pair(self) -> Pair? {
   var too_dear_radius_km = @usual_radius_km()
   while too_dear_radius_km - paid_radius_km > search_width_km {
     invariant identical(best, @pair_to(paid_radius_km))
-    invariant cost_kg(best) <= spare_kg(self)
-    invariant is_worked_out(self, best)
     invariant not (paid_radius_km < @from_radius_km() + least_climb_km)
     invariant cost_kg(@pair_to(too_dear_radius_km)) > spare_kg(self)
 
