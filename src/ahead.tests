@@ -1,11 +1,12 @@
 // Tries --lift-ahead at its edges, through whole forecasts.
 import ./band { Band }
 import ./craft { Craft, Kg }
-import ./flight { Conditions }
+import ./flight { after_pair }
 import ./forbidden { Period, Periods }
 import ./forecast { Forecast, make_forecast }
 import ./mission { Case, parse }
 import ./orbit { Elements }
+import ./replays { replay }
 import ./samples { changed, oval_mission, short_mission }
 
 const day = 24 * 3600
@@ -15,30 +16,12 @@ fn ahead_of(plan: Mission, periods: [Period]) -> Mission {
   Mission { ..plan, forbidden: Periods(periods), lifts_ahead: true }
 }
 
-fn launched(plan: Mission, case: Case) -> Flight {
-  craft = plan.craft
-  conditions = Conditions {
-    air: plan.air,
-    density_factor: plan.density_factors.of_case(case),
-    drag_area_m2: craft.area_m2 * craft.drag_coefficient,
-    reentry_km: plan.reentry_km,
-  }
-
-  mass_kg = craft.dry_mass_kg + craft.fuel_kg
-  Flight { conditions, state: plan.orbit.state(), mass_kg, now: plan.start }
-}
-
 data End { at: Int, average_km: F64 }
 
 // Returns the ends of the revolutions of a craft that never burns, in normal air.
 fn coasted(plan: Mission, days: Int) -> List<End> {
-  var flight = launched(plan, :normal), ends = List<End>()
-  while flight.now < plan.start + days * day {
-    revolution = flight.fly_revolution() catch _ { break }
-    ends.push(End { at: flight.now, average_km: revolution.average_km })
-  }
-
-  ends
+  laps = replay(plan, :normal, [], plan.start + days * day)
+  laps.map(lap => End { at: lap.ended.now, average_km: lap.revolution.average_km })
 }
 
 // Forbids every burn from just after the pair that could start at `chance`.
@@ -170,7 +153,6 @@ test "with nothing forbidden, the option changes nothing" (sketch: Sketch, case:
   expect ahead.shortage == usual.shortage and ahead.reentry == usual.reentry
 }
 
-// Flies the listed pairs again, so it needn't trust the forecast's own averages.
 test "an early pair is needed, and keeps clear of the reserve, the periods and the ceiling" (
   sketch: Sketch,
   case: Case,
@@ -185,31 +167,24 @@ test "an early pair is needed, and keeps clear of the reserve, the periods and t
   plan = ahead_of(sample, periods)
   end = plan.start + 8 * day
   pairs = make_forecast(plan, case, end + day).schedule.pairs
-  var flight = launched(plan, case), flown = 0
-  while flight.now < end {
-    revolution = flight.fly_revolution() catch _ { break }
-    expect flown == 0 or revolution.average_km <= plan.band.ceiling_km
-    pair = pairs.get(flown) else continue
-    if pair.average_km != revolution.average_km { continue }
-
+  for lap in replay(plan, case, pairs, end) {
+    expect lap.pairs_before == 0 or lap.revolution.average_km <= plan.band.ceiling_km
+    pair = lap.pair else continue
     if pair.averts_wait_at is some(at) {
-      expect pair.first.at == flight.now
-      var without = copy flight, average_km = revolution.average_km
+      expect pair.first.at == lap.ended.now
+      var without = copy lap.ended, average_km = lap.revolution.average_km
       while without.now < at { average_km = without.fly_revolution().average_km }
       expect without.now == at and average_km < plan.band.floor_km
       expect periods.any(period => period.from <= at + 3600 and at <= period.to)
     } else {
-      expect revolution.average_km < plan.band.floor_km
+      expect lap.revolution.average_km < plan.band.floor_km
     }
 
     for burn in [pair.first, pair.second] {
       expect not periods.any(period => period.from <= burn.at <= period.to)
     }
 
-    flight.fly_pair(pair)
-    flown += 1
-    expect flight.mass_kg >= plan.craft.dry_mass_kg + plan.craft.reserve_kg
+    expect after_pair(lap.ended, pair) is some(lifted)
+      and lifted.mass_kg >= plan.craft.dry_mass_kg + plan.craft.reserve_kg
   }
-
-  expect pairs[flown..].all(pair => pair.first.at > end)
 }

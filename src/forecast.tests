@@ -3,6 +3,7 @@ import ./craft { Craft }
 import ./forbidden { Period, Periods }
 import ./mission { Mission, parse }
 import ./orbit { Elements }
+import ./replays { average_after, first_revolution, replay }
 import ./samples { changed, oval_mission, short_mission }
 
 const day = 24 * 3600
@@ -16,12 +17,6 @@ fn whole_life(source: Str, case: Case = :normal) -> Forecast {
 fn days_aloft(source: Str, case: Case) -> F64 {
   reentry = whole_life(source, case).reentry else panic("it should come down")
   F64(reentry - parse(source).start) / F64(day)
-}
-
-// Returns the average of the revolution after the pair, or none if the craft comes down first.
-fn average_after(flight: Flight, pair: Pair) -> F64? {
-  (next, _) = try after_revolution(try after_pair(flight, pair))
-  next.average_km
 }
 
 test "twice the density halves a craft's life" {
@@ -206,7 +201,7 @@ fn aiming_at_ceiling() -> Mission {
 
 // Leaves a milligram too little for the usual pair, so that a last pair overshoots in its place.
 fn with_last_pair(take plan: Mission) -> Mission {
-  (revolution, flight) = after_revolution(launch(plan, :thin)) else panic("it goes round")
+  (revolution, flight) = first_revolution(plan, :thin)
   usual = Departure(plan, 0.0, revolution, flight).usual_pair()
   craft = Craft { ..plan.craft, reserve_kg: plan.craft.fuel_kg - usual.fuel_kg() + 0.000001 }
   Mission { ..plan, craft }
@@ -233,7 +228,7 @@ test "a shrunken pair waits until its own burns are allowed" {
   plan.craft = Craft { ..plan.craft, fuel_kg: 20 }
   plan.band = Band { floor_km: 400.0, ceiling_km: 800.0, aim_km: 800.0 }
   pair = make_forecast(plan, :thin, plan.start + day).schedule.pairs[0]
-  (revolution, flight) = after_revolution(launch(plan, :thin)) else panic("it goes round")
+  (revolution, flight) = first_revolution(plan, :thin)
   usual = Departure(plan, 0.0, revolution, flight).usual_pair()
   expect usual.second.at == pair.second.at + 1
 
@@ -275,7 +270,6 @@ fn band_of(floor_km: F64, ceiling_km: F64, aim: Percent?) -> Band {
   Band { floor_km, ceiling_km, aim_km }
 }
 
-// Flies the listed pairs again, so it needn't trust the forecast's own averages.
 test "a band from 1 mm to 1 km wide is held from below, and never overshot" (
   perigee: Perigee,
   ovality: Ovality,
@@ -294,30 +288,22 @@ test "a band from 1 mm to 1 km wide is held from below, and never overshot" (
     argument_of_perigee_deg: F64(2 * half_argument),
   }
 
-  (first, _) = after_revolution(launch(plan, case)) else panic("it's high enough to go round")
+  (first, _) = first_revolution(plan, case)
   floor_km = first.average_km + 0.005
   ceiling_km = floor_km + F64(width * Int(10).pow(scale)) / 1e6
   plan.band = band_of(floor_km, ceiling_km, aim)
   end = plan.start + 20 * day
   forecast = make_forecast(plan, case, end + day)
-  pairs = forecast.schedule.pairs
-
-  var flight = launch(plan, case), flown = 0
-  while flight.now < end {
-    revolution = flight.fly_revolution() catch _ { break }
-    average_km = revolution.average_km
-    expect flown == 0 or average_km <= ceiling_km
-    if pairs.get(flown) is some(pair) and pair.first.at == flight.now {
-      expect average_km < floor_km
-      flight.fly_pair(pair)
-      flown += 1
+  for lap in replay(plan, case, forecast.schedule.pairs, end) {
+    average_km = lap.revolution.average_km
+    expect lap.pairs_before == 0 or average_km <= ceiling_km
+    if lap.pair is some(pair) {
+      expect average_km < floor_km and pair.first.at == lap.ended.now
     } else if average_km < floor_km - 0.1 {
       // Three weeks of drift never call for so much headroom, so only a shortage excuses this.
-      expect forecast.shortage is some(shortage) and shortage.at <= flight.now
+      expect forecast.shortage is some(shortage) and shortage.at <= lap.ended.now
     }
   }
-
-  expect pairs[flown..].all(pair => pair.first.at > end)
 }
 
 // In this air, a revolution takes nearly the whole band's width off the orbit.
@@ -372,18 +358,19 @@ test "while there's fuel, every pair puts the average back in the band" (
     true_anomaly_deg: F64(2 * half_anomaly),
   }
 
-  var flight = launch(plan, case)
-  floor_km = flight.fly_revolution().average_km + 0.1
+  (first, _) = first_revolution(plan, case)
+  floor_km = first.average_km + 0.1
   ceiling_km = floor_km + F64(width) / 1000.0
   band = band_of(floor_km, ceiling_km, aim)
-  forecast = make_forecast(Mission { ..plan, band }, case, plan.start + 2 * day)
+  end = plan.start + 2 * day
+  forecast = make_forecast(Mission { ..plan, band }, case, end)
 
   // A lift to an aim can overshoot at once, and the floor gives way if that takes much headroom.
   low_km = if aim is none { floor_km } else { band.lowered(forecast.headroom_km).floor_km }
   expect not forecast.schedule.pairs.is_empty()
-  for pair in forecast.schedule.pairs {
-    flight.fly_pair(pair)
-    expect low_km <= flight.fly_revolution().average_km <= ceiling_km
+  for lap in replay(plan, case, forecast.schedule.pairs, end) {
+    pair = lap.pair else continue
+    expect average_after(lap.ended, pair) is some(km) and low_km <= km <= ceiling_km
   }
 }
 
@@ -410,8 +397,8 @@ test "a lift to an aim reaches the band without headroom, however its transfer e
     inclination_deg: F64(inclination),
   }
 
-  var flight = launch(plan, case)
-  floor_km = flight.fly_revolution().average_km + F64(climb)
+  (first, flight) = first_revolution(plan, case)
+  floor_km = first.average_km + F64(climb)
   ceiling_km = floor_km + F64(width) / 10.0
   band = band_of(floor_km, ceiling_km, aim * 3 / 4)
   end = max(flight.now, plan.start + 60 * closed) + 90 * 60
@@ -426,7 +413,7 @@ test "a lift to an aim reaches the band without headroom, however its transfer e
 test "the floor of a 10 m band gives way if a lift to the aim would overshoot its ceiling" {
   var plan = parse(changed(`"fuel_kg": 2`, `"fuel_kg": 50`))
   plan.orbit = Elements { perigee_km: 396.0, apogee_km: 1393.0, inclination_deg: 9.0 }
-  (first, _) = after_revolution(launch(plan, :thin)) else panic("it's high enough to go round")
+  (first, _) = first_revolution(plan, :thin)
   floor_km = first.average_km + 0.1
   plan.band = band_of(floor_km, floor_km + 0.01, 0)
   forecast = make_forecast(plan, :thin, plan.start + 2 * day)
@@ -454,9 +441,8 @@ fn could_be_saved(
   while extra_km < low_km + high_km - 2.0 * plan.reentry_km {
     pair = departure.pair_to(departure.usual_radius_km() + extra_km)
     if forecast.schedule.can_afford(pair)
-        and after_pair(flight, pair) is some(lifted)
-        and after_revolution(lifted) is some((next, _))
-        and low_km <= next.average_km <= high_km {
+        and average_after(flight, pair) is some(km)
+        and low_km <= km <= high_km {
       return true
     }
 
@@ -483,20 +469,17 @@ test "a craft isn't left to come down while a pair that it could pay for would r
   }
 
   plan.band = band_of(F64(floor), F64(floor + width), aim)
-  forecast = make_forecast(plan, case, plan.start + 3 * day)
-
-  var flight = launch(plan, case)
-  for pair in forecast.schedule.pairs {
-    while flight.now < pair.first.at { _ = flight.fly_revolution() }
-    flight.fly_pair(pair)
-    if after_revolution(flight) is some((next, _)) {
-      expect next.average_km <= plan.band.ceiling_km
+  end = plan.start + 3 * day
+  forecast = make_forecast(plan, case, end)
+  pairs = forecast.schedule.pairs
+  for lap in replay(plan, case, pairs, end) {
+    if lap.pair is some(pair) and average_after(lap.ended, pair) is some(km) {
+      expect km <= plan.band.ceiling_km
     }
-  }
 
-  while forecast.reentry is not none {
-    revolution = flight.fly_revolution() catch _ { break }
-    expect not could_be_saved(plan, forecast, revolution, flight)
+    if forecast.reentry is not none and lap.pairs_before == pairs.size {
+      expect not could_be_saved(plan, forecast, lap.revolution, lap.ended)
+    }
   }
 }
 
@@ -520,22 +503,17 @@ test "a lift passes its aim by little more than the usual pair would fall short 
   }
 
   plan.band = Band { floor_km, ceiling_km: floor_km + F64(width), aim_km }
-  forecast = make_forecast(plan, case, plan.start + 2 * day)
+  end = plan.start + 2 * day
+  for lap in replay(plan, case, make_forecast(plan, case, end).schedule.pairs, end) {
+    pair = lap.pair else continue
+    average_km = lap.revolution.average_km
+    expect average_km < floor_km
 
-  var flight = launch(plan, case)
-  for pair in forecast.schedule.pairs {
-    var revolution = flight.fly_revolution()
-    while flight.now < pair.first.at { revolution = flight.fly_revolution() }
-    usual = Departure(plan, 0.0, revolution, flight).usual_pair()
-    expect revolution.average_km < floor_km
-    if after_pair(flight, usual) is some(lifted) and after_revolution(lifted) is some((next, _)) {
-      short_km = max(aim_km - next.average_km, 0.0)
-      expect after_pair(flight, pair) is not none
-      km = average_after(flight, pair) else plan.reentry_km
-      expect km - aim_km <= 2.0 * short_km + 0.1 * (aim_km - revolution.average_km)
-    }
-
-    flight.fly_pair(pair)
+    usual = Departure(plan, 0.0, lap.revolution, lap.ended).usual_pair()
+    usual_km = average_after(lap.ended, usual) else continue
+    short_km = max(aim_km - usual_km, 0.0)
+    km = average_after(lap.ended, pair) else plan.reentry_km
+    expect km - aim_km <= 2.0 * short_km + 0.1 * (aim_km - average_km)
   }
 }
 
