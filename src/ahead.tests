@@ -6,11 +6,9 @@ import ./forbidden { Period, Periods }
 import ./forecast { Forecast, make_forecast }
 import ./mission { Case, parse }
 import ./orbit { Elements }
+import ./ranges { AimPercent, Degrees, OvalityKm, band_of }
 import ./replays { replay }
-import ./samples { changed, oval_mission, short_mission }
-
-const day = 24 * 3600
-const forever = 1 << 40
+import ./samples { changed, day, forever, oval_mission, short_mission }
 
 fn ahead_of(plan: Mission, periods: [Period]) -> Mission {
   Mission { ..plan, forbidden: Periods(periods), lifts_ahead: true }
@@ -108,23 +106,20 @@ test "the look ahead finds nothing if the fuel would run out first" {
 
 type Minute = Int where 0 <= it <= 4 * 24 * 60
 type Perigee = Int where 280 <= it <= 1000
-type Ovality = Int where 0 <= it <= 1000
-type Degrees = Int where 0 <= it <= 180
 type Meters = Int where 1 <= it <= 100
 type Scale = Int where 0 <= it <= 2
 type Grams = Int where 0 <= it <= 2000
-type Percent = Int where 0 <= it <= 99
 
 // The orbit starts in the middle of a band that's from 1 m to 10 km wide.
 data Sketch {
   perigee: Perigee,
-  ovality: Ovality,
+  ovality: OvalityKm,
   inclination: Degrees,
   half_argument: Degrees,
   width: Meters,
   scale: Scale,
   usable: Grams,
-  aim: Percent?,  // of the way down from the ceiling to the floor
+  aim: AimPercent?,
 }
 
 fn Sketch.mission(self) -> Mission {
@@ -139,8 +134,7 @@ fn Sketch.mission(self) -> Mission {
 
   (middle_km, half_km) =
     (coasted(plan, 1)[0].average_km, F64(@width * Int(10).pow(@scale)) / 2000.0)
-  aim_km = @aim.map(percent => middle_km + half_km - half_km * F64(percent) / 50.0)
-  plan.band = Band { floor_km: middle_km - half_km, ceiling_km: middle_km + half_km, aim_km }
+  plan.band = band_of(middle_km - half_km, middle_km + half_km, @aim)
   plan
 }
 

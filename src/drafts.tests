@@ -2,6 +2,7 @@
 // days, in air that's thick enough for lifts, shortages and reentries all to be common.
 import time
 import ./craft { Kg }
+import ./ranges { AimPercent, Degrees, SlightOvalityKm }
 
 pub const until = "2027-03-04"
 const midnight = 1_803_859_200  // as 2027-03-01 begins
@@ -11,10 +12,7 @@ pub const air_rows = [(400.0, 3.7e-12), (100.0, 5.3e-7), (200.0, 2.8e-10), (300.
 pub type Zone = Int where -48 <= it <= 56  // quarters of an hour ahead of UTC
 pub type Floor = Int where 220 <= it <= 320
 pub type Width = Int where 1 <= it <= 20
-pub type Percent = Int where 1 <= it <= 100
 pub type Lead = Int where -20 <= it <= 10
-pub type Ovality = Int where 0 <= it <= 40
-pub type Degrees = Int where 0 <= it <= 180
 pub type DryKg = Int where 40 <= it <= 150
 pub type Grams = Int where 0 <= it <= 6000
 pub type Impulse = Int where 40 <= it <= 320
@@ -27,9 +25,9 @@ pub data Draft {
   zone: Zone,
   floor_km: Floor,
   width_km: Width,
-  aim_percent: Percent? = none,  // of the way from the floor to the ceiling
-  lead_km: Lead,                 // of the perigee over the floor
-  ovality_km: Ovality,
+  aim_percent: AimPercent? = none,
+  lead_km: Lead,  // of the perigee over the floor
+  ovality_km: SlightOvalityKm,
   inclination_deg: Degrees,
   anomaly_deg: Degrees,
   dry_kg: DryKg,

@@ -3,10 +3,10 @@ import ./craft { Craft }
 import ./forbidden { Period, Periods }
 import ./mission { Mission, parse }
 import ./orbit { Elements }
+import ./ranges { AimPercent, Degrees, OvalityKm, SlightOvalityKm, band_of }
 import ./replays { average_after, first_revolution, replay }
-import ./samples { changed, oval_mission, short_mission }
+import ./samples { changed, day, forever, oval_mission, short_mission }
 
-const day = 24 * 3600
 const unpowered = changed(`"reserve_kg": 0.5`, `"reserve_kg": 2`)
 
 fn whole_life(source: Str, case: Case = :normal) -> Forecast {
@@ -142,7 +142,7 @@ test "a pair finds two free seconds that are just the right time apart" {
 }
 
 test "a craft that may never burn comes down as one with no fuel to spare does" {
-  forecast = life_with([Period { from: 0, to: 1 << 40 }])
+  forecast = life_with([Period { from: 0, to: forever }])
   expect forecast.schedule.pairs.is_empty() and forecast.schedule.left_kg == 2
   expect forecast.reentry == whole_life(unpowered).reentry
 }
@@ -159,11 +159,15 @@ test "an oval orbit's drift doesn't take it over a band that's 20 m wide" {
 }
 
 // At this inclination the perigee stands still, so the drift goes one way for decades.
+fn drifting_mission() -> Mission {
+  var plan = parse(oval_mission(63.43, 1243.5, 1244.2))
+  plan.orbit.argument_of_perigee_deg = 135.0
+  plan.craft.area_m2 = 0.001
+  plan
+}
+
 test "a drift that takes months to reach the ceiling makes the lift smaller, and no later" {
-  source = oval_mission(63.43, 1243.5, 1244.2)
-    .replace(`"inclination_deg"`, `"argument_of_perigee_deg": 135, "inclination_deg"`)
-    .replace(`"area_m2": 1.5`, `"area_m2": 0.001`)
-  plan = parse(source)
+  plan = drifting_mission()
   brief = make_forecast(plan, :thin, plan.start + 30 * day)
   expect brief.headroom_km == 0.0
 
@@ -175,13 +179,9 @@ test "a drift that takes months to reach the ceiling makes the lift smaller, and
 }
 
 test "a last pair that would drift over the ceiling gives way to headroom, as any pair does" {
-  source = oval_mission(63.43, 1243.5, 1244.2)
-    .replace(`"inclination_deg"`, `"argument_of_perigee_deg": 135, "inclination_deg"`)
-    .replace(`"area_m2": 1.5`, `"area_m2": 0.001`)
-  ample = parse(source)
-  usual = make_forecast(ample, :thin, ample.start + day).schedule.pairs[0]
-  reserve_kg = 4 - usual.fuel_kg() + 0.0001
-  plan = parse(source.replace(`"reserve_kg": 1`, `"reserve_kg": ` + "{reserve_kg}"))
+  var plan = drifting_mission()
+  usual = make_forecast(plan, :thin, plan.start + day).schedule.pairs[0]
+  plan.craft.reserve_kg = plan.craft.fuel_kg - usual.fuel_kg() + 0.0001
   expect make_forecast(plan, :thin, plan.start + day).schedule.usable_kg() == 0
 
   long = make_forecast(plan, :thin, plan.start + 500 * day)
@@ -245,10 +245,7 @@ test "a pair that's listed just before the end doesn't overshoot unseen" {
 }
 
 test "an aim that the average would drift up from gives way to the ceiling, and no further" {
-  source = oval_mission(63.43, 1243.5, 1244.2)
-    .replace(`"inclination_deg"`, `"argument_of_perigee_deg": 135, "inclination_deg"`)
-    .replace(`"area_m2": 1.5`, `"area_m2": 0.001`)
-  var plan = parse(source)
+  var plan = drifting_mission()
   plan.band = Band { ..plan.band, aim_km: 1244.1 }
   expect make_forecast(plan, :thin, plan.start + 30 * day).headroom_km == 0.0
 
@@ -258,26 +255,17 @@ test "an aim that the average would drift up from gives way to the ceiling, and 
 }
 
 type Perigee = Int where 350 <= it <= 1000
-type Ovality = Int where 0 <= it <= 1000
-type Degrees = Int where 0 <= it <= 180
 type Millimeters = Int where 1 <= it <= 1000
 type Scale = Int where 0 <= it <= 3
-type Percent = Int where 0 <= it <= 99
-
-// The aim, if there is one, is that much of the way down from the ceiling to the floor.
-fn band_of(floor_km: F64, ceiling_km: F64, aim: Percent?) -> Band {
-  aim_km = aim.map(percent => ceiling_km - (ceiling_km - floor_km) * F64(percent) / 100.0)
-  Band { floor_km, ceiling_km, aim_km }
-}
 
 test "a band from 1 mm to 1 km wide is held from below, and never overshot" (
   perigee: Perigee,
-  ovality: Ovality,
+  ovality: OvalityKm,
   inclination: Degrees,
   half_argument: Degrees,
   width: Millimeters,
   scale: Scale,
-  aim: Percent?,
+  aim: AimPercent?,
   case: Case,
 ) {
   var plan = parse(oval_mission(0.0, 1000.0, 1001.0))
@@ -341,11 +329,11 @@ type Minutes = Int where 0 <= it <= 360
 
 test "while there's fuel, every pair puts the average back in the band" (
   perigee: LowPerigee,
-  ovality: Ovality,
+  ovality: OvalityKm,
   inclination: Degrees,
   half_anomaly: Degrees,
   width: Meters,
-  aim: Percent?,
+  aim: AimPercent?,
   closed: Minutes,
   case: Case,
 ) {
@@ -375,7 +363,8 @@ test "while there's fuel, every pair puts the average back in the band" (
 }
 
 type Climb = Int where 1 <= it <= 200
-type Hundreds = Int where 1 <= it <= 50
+type HundredsOfMeters = Int where 1 <= it <= 50
+type HighAimPercent = AimPercent where it >= 26
 
 // The forecast ends in the revolution after the first pair, so there's no time for drift. The aim
 // is at least 25 m over the floor, which leaves room for a pair that's sent 10 m under it.
@@ -383,8 +372,8 @@ test "a lift to an aim reaches the band without headroom, however its transfer e
   perigee: Perigee,
   inclination: Degrees,
   climb: Climb,
-  width: Hundreds,  // of meters
-  aim: Percent,
+  width: HundredsOfMeters,
+  aim: HighAimPercent,
   closed: Minutes,
   case: Case,
 ) {
@@ -400,7 +389,7 @@ test "a lift to an aim reaches the band without headroom, however its transfer e
   (first, flight) = first_revolution(plan, case)
   floor_km = first.average_km + F64(climb)
   ceiling_km = floor_km + F64(width) / 10.0
-  band = band_of(floor_km, ceiling_km, aim * 3 / 4)
+  band = band_of(floor_km, ceiling_km, aim)
   end = max(flight.now, plan.start + 60 * closed) + 90 * 60
   forecast = make_forecast(Mission { ..plan, band }, case, end)
 
@@ -415,7 +404,7 @@ test "the floor of a 10 m band gives way if a lift to the aim would overshoot it
   plan.orbit = Elements { perigee_km: 396.0, apogee_km: 1393.0, inclination_deg: 9.0 }
   (first, _) = first_revolution(plan, :thin)
   floor_km = first.average_km + 0.1
-  plan.band = band_of(floor_km, floor_km + 0.01, 0)
+  plan.band = band_of(floor_km, floor_km + 0.01, 100)
   forecast = make_forecast(plan, :thin, plan.start + 2 * day)
   expect forecast.headroom_km == 0.01
   expect forecast.averages is some(averages) and averages.highest_km.is_near(floor_km, 0.005)
@@ -457,7 +446,7 @@ test "a craft isn't left to come down while a pair that it could pay for would r
   width: Breadth,
   lead: Lead,
   inclination: Degrees,
-  aim: Percent?,
+  aim: AimPercent?,
   case: Case,
 ) {
   var plan = parse(changed(`"fuel_kg": 2`, `"fuel_kg": 30`))
@@ -490,7 +479,7 @@ test "a lift passes its aim by little more than the usual pair would fall short 
   floor: ThickFloor,
   width: Breadth,
   rise: Meters,
-  ovality: Lead,
+  ovality: SlightOvalityKm,
   inclination: Degrees,
   case: Case,
 ) {
@@ -576,7 +565,7 @@ test "a wait runs from the lift that's first put off to the next pair, and is li
 
 test "a wait that no pair ends lasts until reentry or the end of the forecast" {
   due = life_with([]).schedule.pairs[0].first.at
-  plan = closed_until(short_mission, 1 << 40)
+  plan = closed_until(short_mission, forever)
   expect make_forecast(plan, :normal, due).waits.is_empty()
 
   forecast = make_forecast(plan, :normal, due + each(1, day, 365 * day))
@@ -588,7 +577,7 @@ test "a wait that no pair ends lasts until reentry or the end of the forecast" {
 test "a wait ends with the revolution at which the fuel runs out" {
   source =
     changed(`"fuel_kg": 2`, `"fuel_kg": 1`).replace(`"reserve_kg": 0.5`, `"reserve_kg": 0.999728`)
-  plan = closed_until(source, 1 << 40)
+  plan = closed_until(source, forever)
   forecast = make_forecast(plan, :normal, plan.start + 365 * day)
   shortage = forecast.shortage else panic("the fuel should run out")
   [wait] = forecast.waits else panic("there should be one wait")

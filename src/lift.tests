@@ -1,6 +1,7 @@
 import ./air { Air, Row }
 import ./flight { Conditions }
 import ./orbit { Elements, LowAltitude }
+import ./ranges { Degrees }
 
 const probe = Craft {
   dry_mass_kg: 500,
@@ -91,7 +92,6 @@ test "headroom only lowers an aim that's above the lowered ceiling" {
 }
 
 type Perigee = Int where 150 <= it <= 2000
-type Degrees = Int where 0 <= it <= 180
 type Rise = Int where 1 <= it <= 1850
 
 test "a lift ends just under the ceiling, from any orbit and any point on it" (

@@ -84,13 +84,13 @@ test "any other aim is refused by name" {
   expect refusal(aimed(value)).contains("aim_km")
 }
 
-type Hundreds = Int where 4 <= it <= 20
+type HundredsOfKm = Int where 4 <= it <= 20
 type Nudge = Int where -1 <= it <= 1
 
 test "a table is accepted just when it reaches the band and the orbit, as far as 1,000 km" (
-  one_end: Hundreds,
-  other_end: Hundreds,
-  ceiling: Hundreds,
+  one_end: HundredsOfKm,
+  other_end: HundredsOfKm,
+  ceiling: HundredsOfKm,
   nudge: Nudge,
 ) {
   (perigee_km, apogee_km) = (100 * min(one_end, other_end) - 1, 100 * max(one_end, other_end))

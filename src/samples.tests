@@ -1,5 +1,8 @@
 // A mission that the tests share. It's low and draggy, so that its whole life takes a few weeks.
 
+pub const day = 24 * 3600
+pub const forever = 1 << 40  // as the end of a forbidden period
+
 pub const short_mission = """
   \{
     "start": "2027-03-01T00:00:00Z",
