@@ -1,5 +1,23 @@
 import tasks
 
+test "a pair waits until neither burn is in a period, though one may lie between them" {
+  periods = Periods([Period { from: 150, to: 160 }, Period { from: 100, to: 120 }])
+  expect earliest_start(periods, 90, 200, 40) == 90
+  expect earliest_start(periods, 60, 200, 40) == 81
+  expect earliest_start(periods, 100, 200, 10) == 121
+  expect earliest_start(periods, 120, 200, 35) == 126
+  expect earliest_start(periods, 120, 125, 35) is none
+  expect earliest_start(Periods([]), 5, 5, 35) == 5
+}
+
+test "a period may lie inside another, overlap it or touch it" {
+  spans = [(150, 160), (100, 200), (201, 201), (190, 199), (203, 210), (205, 220)]
+  periods = Periods(spans.map(((from, to)) => Period { from, to }))
+  expect earliest_start(periods, 100, 300, 0) == 202
+  expect earliest_start(periods, 100, 300, 1) == 221
+  expect not periods.are_over(219) and periods.are_over(220)
+}
+
 // A century's worth. Reading through the list for each question would take many minutes.
 test "every one of half a million periods is found quickly, in whatever order they came" {
   count = 500_000

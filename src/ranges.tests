@@ -4,6 +4,8 @@ import ./band { Band }
 pub type Degrees = Int where 0 <= it <= 180
 pub type OvalityKm = Int where 0 <= it <= 1000  // of the apogee over the perigee
 pub type SlightOvalityKm = Int where 0 <= it <= 40
+pub type HighPerigee = Int where 350 <= it <= 1000
+pub type Minutes = Int where 0 <= it <= 360
 pub type AimPercent = Int where 1 <= it <= 100  // of the way up from the floor to the ceiling
 
 // The aim is worked out from the ceiling, so that rounding can't put it above that.
