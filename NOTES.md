@@ -23,68 +23,71 @@
    craft would reenter before its second burn.
 
 ## Other rules
-- Engine efficiency is the specific impulse, in seconds, and a burn is an instant. That suits a
-  chemical engine, and not an ion engine.
-- Thin and dense air are half and twice the table's density, unless the mission says otherwise.
-- A revolution runs for one swing of the altitude, from wherever the craft is. Averaging starts
-  afresh after a pair's second burn, so no average includes a burn. None is taken during a pair's
-  wait either, so the orbit can sink for up to three hours more than the lowest average shows.
-- The orbit dips under the floor before each lift, since that's what triggers it. With nothing
-  forbidden, the dip is up to what one revolution loses, which in thick air is kilometers.
+
+### The mission file
+- A member that the mission file doesn't have is an error, so that a misspelled one can't go unnoticed.
 - An `aim_km` of `null` is the same as none.
+- The perigee and the band must be above the reentry altitude.
+- Forbidden periods may overlap, in any order.
+- The air's rows may come in any order, but no height may repeat, and density may not rise with height.
+  The refusal of a table that's too short names the greatest height that it must reach.
+- Density falls exponentially between rows. Above the table, it goes on falling as it did over its last
+  halving: from the highest row that's at least twice as dense as the top one, or else from the lowest.
+
+### The flight
+- A revolution runs for one swing of the altitude, from wherever the craft is. Averaging starts afresh
+  after a pair's second burn, so no average includes a burn.
+- An orbit above the band is left to sink into it.
+- Burns fall on whole seconds, and the mission's times are rounded down to one. Leap seconds are ignored.
+  Reentry is looked for once a minute.
+- A burn's fuel is rounded up to the milligram.
+- `--until` must be after the start, and no forecast goes past the start of 9999-12-31.
+
+### Pairs
+- A forbidden period may lie between the two burns of a pair.
+- A pair that would wait more than three hours is planned again, from a newer average.
+- No pair of any kind is started if the craft would reenter before its second burn.
 - A lift that's due goes to the aim even if that's a climb of less than 10 m.
+- A last pair is flown even if it won't reach the band. Neither it nor an early pair is ever made larger
+  or shrunk.
 - The search for a larger pair first adds what the usual one lacks to reach the aim. It heads for the
   middle of the band instead if there's no aim, or the craft would reenter before the usual pair's second
   burn. It adds at most twice that much, and makes up to 30 tries, halving its range each time. The first
-  that reaches the band ends it. If none does, the usual pair is flown, if it gets to its second burn.
-  The band and the aim are as headroom has lowered them.
-- Where one revolution loses tens of kilometers, no pair may land in the band, and the craft can then
-  reenter with fuel aboard.
-- A pair that comes down counts as leaving the average at the reentry altitude. But if the usual pair
-  would get to its second burn, a try that wouldn't is taken as too large, as is one that's too dear or
-  has no start.
-- With an aim, a due lift's usual pair is shrunk if it would put the next average over the ceiling, as
-  headroom has lowered it. If the shrunken pair wouldn't climb, has no start within three hours or would
-  miss the lowered band, the usual one is flown, and headroom follows if that passes the real ceiling. So
-  a band whose aim is within 10 m of its floor can still lose that floor to one overshoot.
-- The floor gives way before the ceiling, and headroom holds for a case's whole forecast. With no burn
-  at all, the average drifts up and down as the perigee turns: by about 15 m on a round orbit, 200 m
-  on a very oval one, and 16 km over decades on such an orbit near 63.4°. That can put the first lift
-  off for years, or for good, while the unlifted orbit drifts over the ceiling anyway.
-- If an average would pass the ceiling at any time after a lift, that case is planned again from the
-  start, with headroom under the ceiling. That's a tenth of the band's width or 10 m, whichever is
-  more, doubled until it's enough. Headroom beyond half the width also puts lifts off until the
-  average is that much further down. So a later `--until` can change such a mission's earlier burns.
-- With an aim, the revolution that the end of the forecast cuts through is held under the ceiling too,
-  so that the last listed pair can't overshoot unseen.
-- A last pair or an early pair can bring headroom about, and so change the pairs before it.
+  that reaches the band ends it, even one that misses the aim. If none does, the usual pair is flown.
+  Where one revolution loses tens of kilometers, the craft can then reenter with fuel aboard.
+- In that search, a pair that comes down counts as leaving the average at the reentry altitude. But if the
+  usual pair would get to its second burn, a try that wouldn't is taken as too large, as is one that's too
+  dear or has no start.
+- A shrunken pair's target is lowered by as much as the usual pair would pass the aim, and 10 m more. If
+  it wouldn't climb, has no start within three hours or would miss the band, the usual one is flown, and
+  headroom follows if that passes the real ceiling. So a band whose aim is within 10 m of its floor can
+  lose that floor to one overshoot.
+
+### Headroom
+- Headroom is a tenth of the band's width or 10 m, whichever is more, doubled until it's enough. Any kind
+  of pair can bring it about, by drift or by overshooting, and the report uses the same words for both.
+- Headroom beyond half the band's width lowers the floor by the excess. That can put the first lift off
+  for years, or for good, while the unlifted orbit drifts over the ceiling anyway.
+- The lowered floor, ceiling and aim decide when a lift is due, what is a chance, and whether a pair is
+  made larger or shrunk.
+- With an aim, the revolution that the end of the forecast cuts through is held under the ceiling too, so
+  that the last listed pair can't overshoot unseen.
+
+### Lifting ahead
+- The look ahead goes past `--until`, and takes in a revolution that ends exactly 365 days after the
+  chance. It finds nothing if the craft would reenter or the fuel run out first.
+- An early pair starts at once. It's flown even if it won't hold the band to the period's end.
+- Whether a lift has to wait goes by its usual or last pair. A larger or shrunken pair in its place has
+  its second burn at another time, so it may be put off with no line in the report, or start at once with
+  one.
+
+### The report
+- Each early pair's line says when a lift would have had to wait without it.
+- A wait's line gives the lowest average until the next pair, the fuel's running out, reentry or the
+  forecast's end. The wait goes on even if the average drifts back into the band, and gets its line even
+  if the end cuts its pair off.
+- The line that says that no pair fits comes after any waits, and gives the end of the first revolution
+  since the last listed pair that called for a lift. It ends "before reentry" or "before the forecast
+  ends". An early pair that the end cuts in two doesn't bring it about.
+- When the fuel runs out, the report gives what the usual pair would need.
 - A case that has headroom and lists no pair says that no lift is made, and doesn't give the headroom.
-- A forbidden period may lie between the two burns of a pair. Periods may overlap, in any order.
-- A pair waits up to three hours for a forbidden period. After that it's planned again, from a newer
-  average.
-- A last pair climbs as high as the fuel allows, to within a millimeter. It waits, is planned again and
-  is listed like any other pair, but is never swapped for a larger or smaller one.
-- The look ahead takes in a revolution that ends exactly 365 days after the chance.
-- Whether a lift has to wait goes by its usual or last pair. A larger or shrunken pair in its place
-  has its second burn at another time, so it may be put off with no line in the report, or start at once
-  with one.
-- A wait goes on until the next pair even if the average drifts back into the band. It gets its line
-  even if the end of the forecast cuts that pair off.
-- The line that says that no pair fits comes after any waits. Where headroom puts lifts off, a lift is
-  only due under the lowered floor. An early pair that the end cuts in two doesn't bring the line about.
-- The fuel can run out during a forbidden period, but only if it wouldn't pay for 10 m.
-- No pair is started, early or due, if the craft would reenter before its second burn. A pair isn't
-  listed if its second burn is past the end of the forecast.
-- Burns fall on whole seconds, and the mission's times are rounded down to one. Leap seconds are
-  ignored. Reentry is looked for once a minute.
-- A burn's fuel is rounded up to the milligram.
-- An orbit above the band is left to sink into it.
-- The air table must reach the perigee, the ceiling and the apogee, or 1,000 km in place of an apogee
-  that's higher. A refusal names the greatest of these heights.
-- The air's rows may come in any order, but no height may repeat, and density may not rise with
-  height. It falls exponentially between rows, and goes on falling above the table as it did over its
-  last halving: from the highest row that's at least twice as dense as the top one, or else from the
-  lowest.
-- The perigee and the band must be above the reentry altitude. A member that the mission file
-  doesn't have is an error, so that a misspelled one can't go unnoticed.
-- No forecast goes past the start of 9999-12-31.
